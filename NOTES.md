@@ -1,0 +1,15 @@
+# Notes
+
+## Open questions about the spec
+- **Does a smaller map remember what was chosen?** Here it does. After choosing `sunroof`, an edit under `not sunroof` changes nothing. Otherwise the same edit couldn't give the same result before and after the choice.
+- **Is the set of options declared?** Here it is, when the map is made, and any other name is refused. Otherwise a misspelled option would silently give the wrong parts list.
+- **Can an option have more than two settings?** Here it can't, since twenty features are said to make a million combinations.
+
+## Rules that must always hold
+1. An edit changes its key in just the combinations that meet its condition, and changes no other key.
+2. Choosing options and then editing gives the same map as editing and then choosing.
+3. A lookup's conditions never overlap, and together cover every combination, including those where the key is absent.
+4. A lookup gives each value once, under the condition where the key really has it, and gives no value that can't occur.
+5. An option that makes no difference to a key never appears in its answer.
+6. Fixing options changes no value in the combinations that are left, and fixing them all gives that combination's ordinary map.
+7. A call that's refused changes nothing.
