@@ -1,0 +1,103 @@
+// Conditions on named options, such as "sunroof and not towbar".
+
+import ./tree { Combination, Tree, branch }
+
+// Two conditions are `==` exactly when they hold in the same combinations, however they were built.
+pub type Condition { internal readonly tree: Tree<Bool> }
+
+Condition is Equal
+
+// Holds in every combination.
+pub fn Condition.always() -> Condition {
+  claim every c: Combination { result.at(c) }
+
+  Condition { tree: :leaf(true) }
+}
+
+// Holds in no combination.
+pub fn Condition.impossible() -> Condition {
+  claim every c: Combination { not result.at(c) }
+
+  Condition { tree: :leaf(false) }
+}
+
+// Holds where the option is on.
+pub fn Condition.on(option: Str) -> Condition {
+  claim every c: Combination { result.at(c) == (c.get(option) == true) }
+
+  Condition { tree: branch(option, :leaf(false), :leaf(true)) }
+}
+
+// Holds where the option is off.
+pub fn Condition.off(option: Str) -> Condition {
+  claim every c: Combination { result.at(c) == (c.get(option) != true) }
+
+  Condition { tree: branch(option, :leaf(true), :leaf(false)) }
+}
+
+pub fn Condition.negated(self) -> Condition {
+  claim every c: Combination { result.at(c) == not @at(c) }
+
+  Condition.always().unless(self)
+}
+
+pub fn Condition.and(self, other: Condition) -> Condition {
+  claim every c: Combination { result.at(c) == (@at(c) and other.at(c)) }
+
+  @unless(other.negated())
+}
+
+pub fn Condition.or(self, other: Condition) -> Condition {
+  claim every c: Combination { result.at(c) == (@at(c) or other.at(c)) }
+
+  Condition { tree: @tree.overwritten(other.tree, true) }
+}
+
+// Holds where this condition does and the other doesn't.
+pub fn Condition.unless(self, other: Condition) -> Condition {
+  claim every c: Combination { result.at(c) == (@at(c) and not other.at(c)) }
+
+  Condition { tree: @tree.overwritten(other.tree, false) }
+}
+
+// Holds where each of the conditions does, and so always if there are none.
+pub fn Condition.all_of(conditions: [Condition]) -> Condition {
+  claim every c: Combination {
+    result.at(c) == every part in conditions { part.at(c) }
+  }
+
+  var all = Condition.always()
+  for done, part in conditions {
+    invariant every c: Combination {
+      all.at(c) == every seen in conditions[..done] { seen.at(c) }
+    }
+
+    all = all.and(part)
+  }
+
+  all
+}
+
+// Holds where at least one of the conditions does, and so nowhere if there are none.
+pub fn Condition.any_of(conditions: [Condition]) -> Condition {
+  claim every c: Combination {
+    result.at(c) == any part in conditions { part.at(c) }
+  }
+
+  var either = Condition.impossible()
+  for done, part in conditions {
+    invariant every c: Combination {
+      either.at(c) == any seen in conditions[..done] { seen.at(c) }
+    }
+
+    either = either.or(part)
+  }
+
+  either
+}
+
+// Whether the condition holds when the listed options are on, and all others are off.
+pub fn Condition.holds(self, on: [Text]) -> Bool { @tree.get(Map.of(on, option => (option, true))) }
+
+// Whether the condition holds in a combination, for claims.
+pub spec fn Condition.at(self, c: Combination) -> Bool { @tree.at(c) }

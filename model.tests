@@ -1,0 +1,70 @@
+// A slow, plain model for the tests, in which there are four options and no decision trees.
+
+import ./condition { Condition }
+
+pub type Option = a | b | c | d
+
+pub type Formula =
+  | yes
+  | no
+  | on(Option)
+  | off(Option)
+  | negation(Formula)
+  | both(Formula, Formula)
+  | either(Formula, Formula)
+  | just_first(Formula, Formula)
+  | all_of(List<Formula>)
+  | any_of(List<Formula>)
+  | truth_table(u16)  // This has a bit for each combination, so it can be any condition at all.
+
+// Each of the 16 combinations, as a list of the options that are on.
+pub fn combinations() -> List<List<Text>> {
+  var all: List<List<Text>> = [[]]
+  for option in Option.all { all.append(all.map(on => on + [Text(option.name)])) }
+  all
+}
+
+pub fn Formula.is_true(self, on: [Text]) -> Bool {
+  match self {
+    :yes => true
+    :no => false
+    :on(option) => on.has(option.name)
+    :off(option) => not on.has(option.name)
+    :negation(inner) => not inner.is_true(on)
+    :both(left, right) => left.is_true(on) and right.is_true(on)
+    :either(left, right) => left.is_true(on) or right.is_true(on)
+    :just_first(left, right) => left.is_true(on) and not right.is_true(on)
+    :all_of(parts) => parts.all(part => part.is_true(on))
+    :any_of(parts) => parts.any(part => part.is_true(on))
+    :truth_table(bits) => has_bit(bits, on)
+  }
+}
+
+// Builds the real Condition for a formula.
+pub fn Formula.condition(self) -> Condition {
+  match self {
+    :yes => Condition.always()
+    :no => Condition.impossible()
+    :on(option) => Condition.on(option.name)
+    :off(option) => Condition.off(option.name)
+    :negation(inner) => inner.condition().negated()
+    :both(left, right) => left.condition().and(right.condition())
+    :either(left, right) => left.condition().or(right.condition())
+    :just_first(left, right) => left.condition().unless(right.condition())
+    :all_of(parts) => Condition.all_of(parts.map(part => part.condition()))
+    :any_of(parts) => Condition.any_of(parts.map(part => part.condition()))
+    :truth_table(bits) =>
+      Condition.any_of(combinations().filter(on => has_bit(bits, on)).map(on => exactly(on)))
+  }
+}
+
+fn has_bit(bits: u16, on: [Text]) -> Bool {
+  position = Option.all.sum(option => if on.has(option.name) { 1 << Int(option) } else { 0 })
+  ((Int(bits) >> position) & 1) == 1
+}
+
+fn exactly(on: [Text]) -> Condition {
+  Condition.all_of(Option.all.map(option => {
+    if on.has(option.name) { Condition.on(option.name) } else { Condition.off(option.name) }
+  }))
+}

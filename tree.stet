@@ -1,0 +1,76 @@
+// Reduced decision trees, which give a value for every combination of options.
+//
+// Options are tested in the order of their names, and never where both sides would be the same. So
+// there's just one tree for each meaning, and `==` on trees compares their meanings.
+
+// Values have to be Keys, which rules out floats: NaN isn't equal to itself, so it can't be merged.
+pub type Tree<T: Key + Copy + Owned> = leaf(T) | split(Frozen<Split<T>>)
+
+// A Split is Frozen so that an edit can share the branches that it leaves alone.
+pub type Split<T: Key + Copy + Owned> {
+  pub readonly option: Text,
+  pub readonly off: Tree<T>,
+  pub readonly on: Tree<T>,
+}
+  claim @off != @on
+  claim @off.starts_after(@option) and @on.starts_after(@option)
+
+// Says which options are on, for claims. One that isn't listed is off.
+pub type Combination = SpecMap<Text, Bool>
+
+// Returns a tree that's `on` where the option is on, and `off` elsewhere.
+pub fn branch<T: Key + Copy + Owned>(option: Str, take off: Tree<T>, take on: Tree<T>) -> Tree<T> {
+  proved require off.starts_after(option) and on.starts_after(option)
+
+  if off == on { off } else { :split(Frozen.of(Split { option, off, on })) }
+}
+
+// Returns the value in the combination where `choices` says which options are on.
+pub fn Tree.get(self, choices: Map<Text, Bool>) -> T {
+  claim result == @at(SpecMap.of(choices))
+
+  match self {
+    :leaf(value) => value
+    :split(split) if choices.get(split.option) == true => split.on.get(choices)
+    :split(split) => split.off.get(choices)
+  }
+}
+
+// Returns a tree that has `value` wherever `mask` is true, and is like this one elsewhere.
+pub fn Tree.overwritten(self, mask: Tree<Bool>, value: T) -> Tree<T> {
+  claim every c: Combination {
+    result.at(c) == if mask.at(c) { value } else { @at(c) }
+  }
+
+  claim every option: Text {
+    if @starts_after(option) and mask.starts_after(option) { result.starts_after(option) }
+  }
+
+  :split(test) = mask else return if mask is :leaf(true) { :leaf(value) } else { self }
+  match self {
+    :leaf(present) if present == value => self
+    :split(split) if split.option < test.option =>
+      branch(split.option, split.off.overwritten(mask, value), split.on.overwritten(mask, value))
+    :split(split) if split.option == test.option => {
+      off = split.off.overwritten(test.off, value)
+      branch(split.option, off, split.on.overwritten(test.on, value))
+    }
+    else => branch(test.option, @overwritten(test.off, value), @overwritten(test.on, value))
+  }
+}
+
+// The tree's meaning: its value in a combination.
+pub spec fn Tree.at(self, c: Combination) -> T {
+  match self {
+    :leaf(value) => value
+    :split(split) => if c.get(split.option) == true { split.on.at(c) } else { split.off.at(c) }
+  }
+}
+
+// Whether the tree could be a branch of a test of `option`.
+pub spec fn Tree.starts_after(self, option: Str) -> Bool {
+  match self {
+    :leaf(_) => true
+    :split(split) => option < split.option
+  }
+}
