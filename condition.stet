@@ -1,5 +1,7 @@
 // Conditions on named options, such as "sunroof and not towbar".
 
+part terms
+
 import ./tree { Combination, Tree, branch }
 
 // Two conditions are `==` exactly when they hold in the same combinations, however they were built.

@@ -22,3 +22,49 @@ test "the way that a condition was built leaves no trace" {
 
 expect Condition.all_of([]) == Condition.always()
 expect Condition.any_of([]) == Condition.impossible()
+
+fn is_met(term: Term, on: [Text]) -> Bool {
+  term.on.all(option => on.has(option)) and not term.off.any(option => on.has(option))
+}
+
+fn spells_out(terms: [Term], formula: Formula) -> Bool {
+  combinations().all(on => terms.any(term => is_met(term, on)) == formula.is_true(on))
+}
+
+test "the terms spell a condition out, with nothing to spare" (formula: Formula) {
+  terms = formula.condition().terms()
+  expect spells_out(terms, formula)
+
+  for at, term in terms {
+    others = terms[..at] + terms[at + 1..]
+    expect not spells_out(others, formula)
+
+    for dropped in term.on + term.off {
+      shorter = Term {
+        on: term.on.filter(o => o != dropped),
+        off: term.off.filter(o => o != dropped),
+      }
+
+      expect not spells_out(others + [shorter], formula)
+    }
+  }
+}
+
+test "a condition prints as a short formula" {
+  a = Condition.on("a")
+  b = Condition.on("b")
+  c = Condition.on("c")
+  expect "{Condition.always()}, {Condition.impossible()}" == "always, never"
+  expect "{b.unless(a)}" == "b and not a"
+  expect "{b.or(a)}" == "a or b"
+  expect "{a.or(b).and(c)}" == "(a and c) or (b and c)"
+  expect "{a.and(b).or(c.negated())}" == "(a and b) or not c"
+}
+
+test "a name that could be misread is quoted" {
+  expect "{Condition.on("tow-bar_2")}" == "tow-bar_2"
+  expect "{Condition.off("nuts and bolts")}" == `not "nuts and bolts"`
+  expect "{Condition.on("never")}" == `"never"`
+  expect "{Condition.on("")}" == `""`
+  expect "{Condition.on(`19" \ 20"`)}" == `"19\" \\ 20\""`
+}

@@ -5,3 +5,4 @@ pub module
 import ./condition
 
 pub type Condition = condition.Condition
+pub type Term = condition.Term

@@ -1,0 +1,95 @@
+// Spells a condition out as a list of alternatives, and prints it.
+
+part of condition
+
+// One way to meet a condition: these options on, those off, and the rest set in any way.
+pub data Term { on: List<Text> = [], off: List<Text> = [] }
+
+// Returns terms such that the condition holds exactly where at least one of them does. They may
+// overlap, but no term, and no option in a term, could be left out.
+pub fn Condition.terms(self) -> List<Term> {
+  var terms = List<Term>(), path = Term {}
+  _ = cover(self, self, edit path, edit terms)
+  terms
+}
+
+// Prints as in "(roof and tow) or not sport", or as "always" or "never".
+Condition is Shown {
+  fn text(self) -> Text {
+    match @terms() {
+      [] => "never"
+      [term] => term.words()
+      terms => terms.map(term => term.grouped_words()).join(" or ")
+    }
+  }
+}
+
+// Adds terms that cover all of `needed` and nothing outside `allowed`, each starting with `path`,
+// and returns what they cover. This is Minato and Morreale's irredundant sum of products. The
+// tree's own paths would be simpler to list, but they'd print "a or b" as "a or (b and not a)".
+fn cover(
+  needed: Condition,
+  allowed: Condition,
+  edit path: Term,
+  edit terms: List<Term>,
+) -> Condition {
+  if needed.tree is :leaf(false) { return needed }
+  if allowed.tree is :leaf(true) {
+    terms.push(path)
+    return allowed
+  }
+
+  option = first_option(needed, allowed)
+  (needed_off, needed_on) = needed.sides(option)
+  (allowed_off, allowed_on) = allowed.sides(option)
+
+  // A term only names the option where the other setting isn't allowed.
+  path.on.push(option)
+
+  // allow(may-not-terminate): each inner call only sees options that come after this one.
+  covered_on = cover(needed_on.unless(allowed_off), allowed_on, edit path, edit terms)
+  _ = path.on.pop()
+
+  path.off.push(option)
+  covered_off = cover(needed_off.unless(allowed_on), allowed_off, edit path, edit terms)
+  _ = path.off.pop()
+
+  rest = needed_on.unless(covered_on).or(needed_off.unless(covered_off))
+  covered_both = cover(rest, allowed_on.and(allowed_off), edit path, edit terms)
+  covered_on.unless(Condition.off(option))
+    .or(covered_off.unless(Condition.on(option)))
+    .or(covered_both)
+}
+
+fn first_option(needed: Condition, allowed: Condition) -> Text {
+  match (needed.tree, allowed.tree) {
+    (:split(a), :split(b)) => if a.option < b.option { a.option } else { b.option }
+    else => panic("what's needed is always allowed, so cover has dealt with the leaves")
+  }
+}
+
+// Returns the condition with the option off, and with it on. No option in it may come earlier.
+fn Condition.sides(self, option: Str) -> (Condition, Condition) {
+  match @tree {
+    :split(split) if split.option == option =>
+      (Condition { tree: split.off }, Condition { tree: split.on })
+    else => (self, self)
+  }
+}
+
+fn Term.words(self) -> Text {
+  parts = @on.map(option => spelled(option)) + @off.map(option => "not {spelled(option)}")
+  if parts.is_empty() { "always" } else { parts.join(" and ") }
+}
+
+fn Term.grouped_words(self) -> Text {
+  if @on.size + @off.size > 1 { "({@words()})" } else { @words() }
+}
+
+// Quotes a name that could be misread as part of the formula, such as "nuts and bolts".
+fn spelled(option: Str) -> Text {
+  is_word =
+    not option.is_empty() and option.bytes.all(b => b.is_letter() or b.is_digit() or b is '_' | '-')
+  if is_word and option is not "and" | "or" | "not" | "always" | "never" { return option }
+  "\"" + option.replace("\\", "\\\\").replace("\"", "\\\"") + "\""
+}
