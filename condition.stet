@@ -101,5 +101,16 @@ pub fn Condition.any_of(conditions: [Condition]) -> Condition {
 // Whether the condition holds when the listed options are on, and all others are off.
 pub fn Condition.holds(self, on: [Text]) -> Bool { @tree.get(Map.of(on, option => (option, true))) }
 
+// Returns the options that make a difference to the condition, sorted by name.
+pub fn Condition.options(self) -> List<Text> {
+  claim every option: Text { result.has(option) == @mentions(option) }
+
+  var options = Set<Text>()
+  @tree.add_options_to(edit options)
+  options.keys().sorted()
+}
+
 // Whether the condition holds in a combination, for claims.
 pub spec fn Condition.at(self, c: Combination) -> Bool { @tree.at(c) }
+
+pub spec fn Condition.mentions(self, option: Str) -> Bool { @tree.mentions(option) }

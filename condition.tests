@@ -1,4 +1,4 @@
-import ./model { Formula, combinations }
+import ./model { Formula, combinations, options_that_matter }
 
 test "a condition holds where its formula is true" (formula: Formula) {
   condition = formula.condition()
@@ -67,4 +67,8 @@ test "a name that could be misread is quoted" {
   expect "{Condition.on("never")}" == `"never"`
   expect "{Condition.on("")}" == `""`
   expect "{Condition.on(`19" \ 20"`)}" == `"19\" \\ 20\""`
+}
+
+test "a condition's options are those that can change whether it holds" (formula: Formula) {
+  expect formula.condition().options() == options_that_matter(on => formula.is_true(on))
 }

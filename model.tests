@@ -1,6 +1,6 @@
 // A slow, plain model for the tests, in which there are four options and no decision trees.
 
-import ./condition { Condition }
+import ./variantmap { Condition, VariantMap }
 
 pub type Option = a | b | c | d
 
@@ -17,11 +17,20 @@ pub type Formula =
   | any_of(List<Formula>)
   | truth_table(u16)  // This has a bit for each combination, so it can be any condition at all.
 
+pub fn names() -> List<Text> { Option.all.map(option => Text(option.name)) }
+
 // Each of the 16 combinations, as a list of the options that are on.
 pub fn combinations() -> List<List<Text>> {
   var all: List<List<Text>> = [[]]
   for option in Option.all { all.append(all.map(on => on + [Text(option.name)])) }
   all
+}
+
+// Returns the options that change `answer` when they alone are switched.
+pub fn options_that_matter<T: Equal>(answer: fn([Text]) -> T) -> List<Text> {
+  names().filter(option => {
+    combinations().any(on => answer(on) != answer(on.filter(other => other != option)))
+  })
 }
 
 pub fn Formula.is_true(self, on: [Text]) -> Bool {
@@ -68,3 +77,39 @@ fn exactly(on: [Text]) -> Condition {
     if on.has(option.name) { Condition.on(option.name) } else { Condition.off(option.name) }
   }))
 }
+
+// There are few keys and values, so that edits often meet. An edit with no value is a removal.
+pub type Part = roof | seat
+pub type Finish = cloth | glass | steel
+pub data Edit { part: Part, finish: Finish?, when: Formula }
+
+// Returns one combination's ordinary map, by replaying the edits that apply to it.
+pub fn replayed(edits: [Edit], on: [Text]) -> Map<Part, Finish> {
+  var plain = Map<Part, Finish>()
+  for change in edits {
+    if not change.when.is_true(on) { continue }
+    if change.finish is some(finish) {
+      plain[change.part] = finish
+    } else {
+      plain.swap_remove(change.part)
+    }
+  }
+
+  plain
+}
+
+// Makes the edits in a real map.
+pub fn edited(take map: VariantMap<Part, Finish>, edits: [Edit]) -> VariantMap<Part, Finish> {
+  for change in edits {
+    when = change.when.condition()
+    if change.finish is some(finish) {
+      map.insert(change.part, finish, when)
+    } else {
+      map.remove(change.part, when)
+    }
+  }
+
+  map
+}
+
+pub fn built(edits: [Edit]) -> VariantMap<Part, Finish> { edited(VariantMap.new(names()), edits) }

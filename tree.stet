@@ -46,6 +46,10 @@ pub fn Tree.overwritten(self, mask: Tree<Bool>, value: T) -> Tree<T> {
     if @starts_after(option) and mask.starts_after(option) { result.starts_after(option) }
   }
 
+  claim every option: Text {
+    if result.mentions(option) { @mentions(option) or mask.mentions(option) }
+  }
+
   :split(test) = mask else return if mask is :leaf(true) { :leaf(value) } else { self }
   match self {
     :leaf(present) if present == value => self
@@ -59,11 +63,31 @@ pub fn Tree.overwritten(self, mask: Tree<Bool>, value: T) -> Tree<T> {
   }
 }
 
+// Adds each option that the tree tests to `options`.
+pub fn Tree.add_options_to(self, edit options: Set<Text>) {
+  claim every option: Text {
+    options.has(option) == ((old options).has(option) or @mentions(option))
+  }
+
+  :split(split) = self else return
+  options.add(split.option)
+  split.off.add_options_to(edit options)
+  split.on.add_options_to(edit options)
+}
+
 // The tree's meaning: its value in a combination.
 pub spec fn Tree.at(self, c: Combination) -> T {
   match self {
     :leaf(value) => value
     :split(split) => if c.get(split.option) == true { split.on.at(c) } else { split.off.at(c) }
+  }
+}
+
+pub spec fn Tree.mentions(self, option: Str) -> Bool {
+  match self {
+    :leaf(_) => false
+    :split(split) =>
+      option == split.option or split.off.mentions(option) or split.on.mentions(option)
   }
 }
 
