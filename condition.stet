@@ -110,6 +110,46 @@ pub fn Condition.options(self) -> List<Text> {
   options.keys().sorted()
 }
 
+// Returns each of a tree's values, with the condition under which the tree has it.
+pub fn by_value<T: Key + Copy + Owned>(tree: Tree<T>) -> Map<T, Condition> {
+  claim every c: Combination { result.has(tree.at(c)) }
+  claim every value, when in result {
+    every c: Combination { when.at(c) == (tree.at(c) == value) }
+  }
+
+  claim every _, when in result { when.tree is not :leaf(false) }
+  claim every _, when in result {
+    every option: Text {
+      if tree.starts_after(option) { when.tree.starts_after(option) }
+    }
+  }
+
+  var answer = Map<T, Condition>()
+  match tree {
+    :leaf(value) => answer[value] = Condition.always()
+    :split(split) => {
+      on = by_value(split.on)
+      off = by_value(split.off)
+      for value, when in on {
+        invariant every seen, _ in on { _rest.has(seen) or answer.has(seen) }
+
+        when_off: Tree<Bool> = off.get(value)?.tree else :leaf(false)
+        answer[value] = Condition { tree: branch(split.option, when_off, when.tree) }
+      }
+
+      for value, when in off {
+        invariant every seen, _ in on { answer.has(seen) }
+        invariant every seen, _ in off { _rest.has(seen) or answer.has(seen) }
+
+        if on.has(value) { continue }
+        answer[value] = Condition { tree: branch(split.option, when.tree, :leaf(false)) }
+      }
+    }
+  }
+
+  answer
+}
+
 // Whether the condition holds in a combination, for claims.
 pub spec fn Condition.at(self, c: Combination) -> Bool { @tree.at(c) }
 

@@ -67,6 +67,19 @@ fn VariantMap.overwrite(edit self, key: K, value: V?, when: Condition) fails Opt
   if tree is :leaf(none) { @trees.swap_remove(key) } else { @trees[key] = tree }
 }
 
+// Returns each value that the key can have, with the condition under which it does. If the key can
+// be absent, then none is one of the values.
+pub fn VariantMap.lookup(self, key: K) -> Map<V?, Condition> {
+  claim every c: Combination { result.has(@at(key, c)) }
+  claim every value, when in result {
+    every c: Combination { when.at(c) == (@at(key, c) == value) }
+  }
+
+  claim every _, when in result { when != Condition.impossible() }
+
+  condition.by_value(@tree_of(key))
+}
+
 // Returns the key's value when the listed options are on, and all others are off.
 pub fn VariantMap.get(self, key: K, on: [Text] = []) -> V? fails OptionError {
   @check_known(on)

@@ -1,4 +1,4 @@
-import ./model { Edit, Part, built, combinations, replayed }
+import ./model { Edit, Part, built, combinations, options_that_matter, replayed }
 
 fn car() -> VariantMap<Text, Text> {
   var parts = VariantMap<Text, Text>.new(["sport", "sunroof", "towbar"])
@@ -49,4 +49,43 @@ test "a misspelled option is refused, and changes nothing" {
   expect parts.remove("roof", typo) fails :unknown("sunrof")
   expect parts.get("roof", on: ["sunrof"]) fails :unknown("sunrof")
   expect parts == car()
+}
+
+test "a lookup gives each value with its condition, including absence" {
+  parts = car()
+  sunroof = Condition.on("sunroof")
+  roof = parts.lookup("roof")
+  expect roof.size == 2 and roof.get("glass") == sunroof and roof.get("steel") == sunroof.negated()
+
+  hitch = parts.lookup("hitch")
+  expect hitch.size == 2
+  expect "{hitch["fixed"]}" == "towbar and not sport"
+  expect "{hitch[none]}" == "sport or not towbar"
+
+  wing = parts.lookup("wing")
+  expect wing.size == 1 and wing.get(none) == Condition.always()
+}
+
+test "an option that stops making a difference leaves the answer" {
+  var parts = car()
+  parts.insert("roof", "glass", Condition.off("sunroof"))
+  roof = parts.lookup("roof")
+  expect roof.size == 1 and roof.get("glass") == Condition.always()
+}
+
+test "just one condition holds in each combination, and it's the right one" (
+  edits: List<Edit>,
+  part: Part,
+) {
+  answer = built(edits).lookup(part)
+  for on in combinations() {
+    expect answer.filter((_, when) => when.holds(on)).keys() == [replayed(edits, on).get(part)]
+  }
+
+  expect answer.all((_, when) => combinations().any(on => when.holds(on)))
+}
+
+test "an answer names just the options that matter to its key" (edits: List<Edit>, part: Part) {
+  named = built(edits).lookup(part).values().flat_map(when => when.options())
+  expect Set.of(named) == Set.of(options_that_matter(on => replayed(edits, on).get(part)))
 }
