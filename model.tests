@@ -113,3 +113,19 @@ pub fn edited(take map: VariantMap<Part, Finish>, edits: [Edit]) -> VariantMap<P
 }
 
 pub fn built(edits: [Edit]) -> VariantMap<Part, Finish> { edited(VariantMap.new(names()), edits) }
+
+// Says how each of the four options is chosen. One that's none is left open.
+pub data Choices { settings: [Bool?; 4] }
+
+pub fn Choices.set_to(self, setting: Bool?) -> List<Text> {
+  Option.all.filter(option => @settings[Int(option)] == setting).map(option => Text(option.name))
+}
+
+pub fn Choices.made_in(self, map: VariantMap<Part, Finish>) -> VariantMap<Part, Finish> {
+  map.choose(@set_to(true), @set_to(false))
+}
+
+// Returns the combination that has these choices, and otherwise is like `on`.
+pub fn Choices.applied_to(self, on: [Text]) -> List<Text> {
+  @set_to(true) + @set_to(none).filter(option => on.has(option))
+}

@@ -63,6 +63,25 @@ pub fn Tree.overwritten(self, mask: Tree<Bool>, value: T) -> Tree<T> {
   }
 }
 
+// Returns the tree that's left when some options are fixed.
+pub fn Tree.restricted(self, chosen: Map<Text, Bool>) -> Tree<T> {
+  claim every c: Combination { result.at(c) == @at(c.union(SpecMap.of(chosen))) }
+  claim every option: Text {
+    if @starts_after(option) { result.starts_after(option) }
+  }
+
+  claim every option: Text {
+    if result.mentions(option) { @mentions(option) and not chosen.has(option) }
+  }
+
+  :split(split) = self else return self
+  match chosen.get(split.option) {
+    some(true) => split.on.restricted(chosen)
+    some(false) => split.off.restricted(chosen)
+    none => branch(split.option, split.off.restricted(chosen), split.on.restricted(chosen))
+  }
+}
+
 // Adds each option that the tree tests to `options`.
 pub fn Tree.add_options_to(self, edit options: Set<Text>) {
   claim every option: Text {

@@ -3,43 +3,42 @@
 pub module
 
 import ./condition
+import ./options { Options }
 import ./tree { Combination, Tree }
 
 pub type Condition = condition.Condition
 pub type Term = condition.Term
+pub type OptionError = options.OptionError
 
-// Two maps are `==` exactly when they have the same options, and the same entries in every
-// combination.
+// Two maps are `==` exactly when they have the same options, the same choices, and the same entries
+// in every combination.
 pub type VariantMap<K: Key + Copy + Owned, V: Key + Copy + Owned> {
-  options: Set<Text>,
+  options: Options,
   trees: Map<K, Tree<V?>>,
 }
   // A key that's absent from every combination isn't stored.
   claim every _, tree in @trees { tree is not :leaf(none) }
 
-VariantMap is Equal
-
-pub type OptionError = unknown(Text)
-
-OptionError is Shown {
-  fn text(self) -> Text {
-    match self {
-      :unknown(option) => "there's no option called \"{option}\""
+  // No key depends on an option that has been chosen.
+  claim every _, tree in @trees {
+    every option: Text {
+      if tree.mentions(option) { not @options.chosen.has(option) }
     }
   }
-}
+
+VariantMap is Equal
 
 // Returns a map that's empty in every combination of the options.
-pub fn VariantMap.new(options: [Text]) -> VariantMap<K, V> {
+pub fn VariantMap.new(option_names: [Text]) -> VariantMap<K, V> {
   claim every key: K, c: Combination { result.at(key, c) is none }
 
-  VariantMap { options: Set.of(options), trees: Map() }
+  VariantMap { options: Options.new(option_names), trees: Map() }
 }
 
 // Gives the key this value wherever the condition holds, in place of any that it had there.
 pub fn VariantMap.insert(edit self, key: K, take value: V, when: Condition = Condition.always())
     fails OptionError {
-  claim fails == not (old self).knows(when)
+  claim succeeds == (old @options).knows(when)
   claim if succeeds {
     @is_edit_of(old self, key, some(old value), when)
   } else {
@@ -52,18 +51,22 @@ pub fn VariantMap.insert(edit self, key: K, take value: V, when: Condition = Con
 // Makes the key absent wherever the condition holds.
 pub fn VariantMap.remove(edit self, key: K, when: Condition = Condition.always())
     fails OptionError {
-  claim fails == not (old self).knows(when)
+  claim succeeds == (old @options).knows(when)
   claim if succeeds { @is_edit_of(old self, key, none, when) } else { identical(self, old self) }
 
   @overwrite(key, none, when)
 }
 
 fn VariantMap.overwrite(edit self, key: K, value: V?, when: Condition) fails OptionError {
-  claim fails == not (old self).knows(when)
+  claim succeeds == (old @options).knows(when)
   claim if succeeds { @is_edit_of(old self, key, value, when) } else { identical(self, old self) }
 
-  @check_known(when.options())
-  tree = @tree_of(key).overwritten(when.tree, value)
+  @options.check_known(when)
+
+  // The condition is read in the light of earlier choices, so that it makes no difference whether
+  // an edit comes before a choice or after it.
+  mask = when.tree.restricted(@options.chosen)
+  tree = @tree_of(key).overwritten(mask, value)
   if tree is :leaf(none) { @trees.swap_remove(key) } else { @trees[key] = tree }
 }
 
@@ -80,37 +83,67 @@ pub fn VariantMap.lookup(self, key: K) -> Map<V?, Condition> {
   condition.by_value(@tree_of(key))
 }
 
-// Returns the key's value when the listed options are on, and all others are off.
+// Returns the smaller map in which these options are fixed. It remembers the choices, and applies
+// them to the conditions of later edits.
+pub fn VariantMap.choose(self, on: [Text] = [], off: [Text] = []) -> VariantMap<K, V>
+    fails OptionError {
+  claim succeeds == @options.allows(on, off)
+  claim if succeeds { identical(result.options, @options.choose(on, off)) }
+  claim if succeeds {
+    every key: K, c: Combination { result.at(key, c) == @at(key, result.with_choices(c)) }
+  }
+
+  narrowed = @options.choose(on, off)
+  var trees = Map<K, Tree<V?>>()
+  for key, tree in @trees {
+    invariant every done, _ in trees { @trees.has(done) and not _rest.has(done) }
+    invariant every done, original in @trees {
+      _rest.has(done) or every c: Combination {
+        value_in(trees, done, c) == original.at(c.union(SpecMap.of(narrowed.chosen)))
+      }
+    }
+
+    smaller = tree.restricted(narrowed.chosen)
+    if smaller is not :leaf(none) { trees[key] = smaller }
+  }
+
+  VariantMap { options: narrowed, trees }
+}
+
+// Returns the key's value when the listed options are on, and all other open ones are off.
 pub fn VariantMap.get(self, key: K, on: [Text] = []) -> V? fails OptionError {
-  @check_known(on)
-  @tree_of(key).get(Map.of(on, option => (option, true)))
+  claim succeeds == @options.allows(on, [])
+  claim if succeeds {
+    result == @at(key, SpecMap.of(@options.choose(on, []).chosen))
+  }
+
+  @tree_of(key).get(@options.choose(on, []).chosen)
 }
 
 // Returns each key that's present in at least one combination, in no particular order.
 pub fn VariantMap.keys(self) -> List<K> { @trees.keys() }
 
+// Returns the options that haven't been chosen yet, in the order that they were declared.
+pub fn VariantMap.open_options(self) -> List<Text> { @options.open() }
+
 fn VariantMap.tree_of(self, key: K) -> Tree<V?> { @trees.get(key) else :leaf(none) }
-
-fn VariantMap.check_known(self, options: [Text]) fails OptionError {
-  claim succeeds == options.all(option => @options.has(option))
-
-  for option in options {
-    if not @options.has(option) { fail :unknown(option) }
-  }
-}
 
 // The claims above are written in terms of these definitions, which are never compiled.
 
 // The map's meaning: a key's value in a combination.
-pub spec fn VariantMap.at(self, key: K, c: Combination) -> V? {
-  if @trees.get(key) is some(tree) { tree.at(c) } else { none }
+pub spec fn VariantMap.at(self, key: K, c: Combination) -> V? { value_in(@trees, key, c) }
+
+spec fn value_in<K: Key + Copy + Owned, V: Key + Copy + Owned>(
+  trees: Map<K, Tree<V?>>,
+  key: K,
+  c: Combination,
+) -> V? {
+  if trees.get(key) is some(tree) { tree.at(c) } else { none }
 }
 
-// Whether the map has every option that the condition depends on.
-pub spec fn VariantMap.knows(self, when: Condition) -> Bool {
-  every option: Text {
-    if when.mentions(option) { @options.has(option) }
-  }
+// The combination with each option that this map has fixed set as it was chosen.
+pub spec fn VariantMap.with_choices(self, c: Combination) -> Combination {
+  c.union(SpecMap.of(@options.chosen))
 }
 
 // Whether this map is `before`, except that `key` has `value` wherever the condition holds.
@@ -122,6 +155,7 @@ pub spec fn VariantMap.is_edit_of(
   when: Condition,
 ) -> Bool {
   identical(@options, before.options) and every other: K, c: Combination {
-    @at(other, c) == if other == key and when.at(c) { value } else { before.at(other, c) }
+    @at(other, c)
+      == if other == key and when.at(@with_choices(c)) { value } else { before.at(other, c) }
   }
 }

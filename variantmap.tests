@@ -1,4 +1,4 @@
-import ./model { Edit, Part, built, combinations, options_that_matter, replayed }
+import ./model { Choices, Edit, Part, built, combinations, edited, options_that_matter, replayed }
 
 fn car() -> VariantMap<Text, Text> {
   var parts = VariantMap<Text, Text>.new(["sport", "sunroof", "towbar"])
@@ -88,4 +88,68 @@ test "just one condition holds in each combination, and it's the right one" (
 test "an answer names just the options that matter to its key" (edits: List<Edit>, part: Part) {
   named = built(edits).lookup(part).values().flat_map(when => when.options())
   expect Set.of(named) == Set.of(options_that_matter(on => replayed(edits, on).get(part)))
+}
+
+test "choosing gives a smaller map, and leaves the original alone" {
+  parts = car()
+  sporty = parts.choose(on: ["sport"])
+  expect sporty.open_options() == ["sunroof", "towbar"]
+  expect sporty.keys() == ["roof"]
+  expect sporty.lookup("roof") == parts.lookup("roof")
+  expect parts.choose(off: ["sport"]).lookup("hitch").get("fixed") == Condition.on("towbar")
+  expect parts == car()
+}
+
+test "a smaller map reads a later edit's condition by its choices" {
+  var sporty = car().choose(on: ["sport"])
+  sporty.insert("wing", "carbon", Condition.on("sport"))
+  sporty.remove("roof", Condition.off("sport"))
+  expect sporty.lookup("wing").get("carbon") == Condition.always()
+  expect sporty.get("roof") == "steel"
+}
+
+test "a choice can be repeated, but not contradicted or misspelled" {
+  sporty = car().choose(on: ["sport"])
+  expect sporty.choose(on: ["sport", "sport"]) == sporty
+  expect sporty.choose(off: ["sport"]) fails :contradicted("sport")
+  expect sporty.choose(on: ["towbar"], off: ["towbar"]) fails :contradicted("towbar")
+  expect sporty.choose(off: ["sunrof"]) fails :unknown("sunrof")
+  expect car().choose(off: ["sport"]).get("roof", on: ["sport"]) fails :contradicted("sport")
+}
+
+test "a smaller map answers for the combinations that are left" (
+  edits: List<Edit>,
+  choices: Choices,
+  part: Part,
+) {
+  smaller = choices.made_in(built(edits))
+  expect smaller.open_options() == choices.set_to(none)
+
+  answer = smaller.lookup(part)
+  for on in combinations() {
+    value = replayed(edits, choices.applied_to(on)).get(part)
+    expect answer.filter((_, when) => when.holds(on)).keys() == [value]
+  }
+
+  named = answer.values().flat_map(when => when.options())
+  matter = options_that_matter(on => replayed(edits, choices.applied_to(on)).get(part))
+  expect Set.of(named) == Set.of(matter)
+}
+
+test "choosing and editing can come in either order" (
+  earlier: List<Edit>,
+  later: List<Edit>,
+  choices: Choices,
+) {
+  expect edited(choices.made_in(built(earlier)), later) == choices.made_in(built(earlier + later))
+}
+
+test "choosing one option at a time is like choosing them together" (
+  edits: List<Edit>,
+  choices: Choices,
+) {
+  var map = built(edits)
+  for option in choices.set_to(false) { map = map.choose(off: [option]) }
+  for option in choices.set_to(true) { map = map.choose(on: [option]) }
+  expect map == choices.made_in(built(edits))
 }

@@ -1,0 +1,83 @@
+// A map's options, and the choices that have been made among them.
+
+import ./condition { Condition }
+
+pub type Options { pub readonly names: Set<Text>, pub readonly chosen: Map<Text, Bool> }
+
+// An option is contradicted if it would have to be both on and off.
+pub type OptionError = unknown(Text) | contradicted(Text)
+
+OptionError is Shown {
+  fn text(self) -> Text {
+    match self {
+      :unknown(option) => "there's no option called \"{option}\""
+      :contradicted(option) => "the option \"{option}\" can't be both on and off"
+    }
+  }
+}
+
+pub fn Options.new(names: [Text]) -> Options { Options { names: Set.of(names), chosen: Map() } }
+
+// Returns the options that haven't been chosen yet, in the order that they were declared.
+pub fn Options.open(self) -> List<Text> { @names.keys().filter(option => not @chosen.has(option)) }
+
+// Returns these options with more of them chosen.
+pub fn Options.choose(self, on: [Text], off: [Text]) -> Options fails OptionError {
+  claim succeeds == @allows(on, off)
+  claim if succeeds { identical(result.names, @names) }
+  claim if succeeds {
+    every option: Text { result.chosen.get(option) == @setting_after(option, on, off) }
+  }
+
+  var options = self
+  options.set_all(on, true)
+  options.set_all(off, false)
+  options
+}
+
+fn Options.set_all(edit self, options: [Text], is_on: Bool) fails OptionError {
+  claim succeeds == every option in options { (old self).allows_setting(option, is_on) }
+  claim identical(@names, old @names)
+  claim if succeeds {
+    every option: Text {
+      @chosen.get(option)
+        == if options.has(option) { some(is_on) } else { (old @chosen).get(option) }
+    }
+  }
+
+  for option in options {
+    if not @names.has(option) { fail :unknown(option) }
+    if @chosen.get(option) == some(not is_on) { fail :contradicted(option) }
+    @chosen[option] = is_on
+  }
+}
+
+// Fails if the condition depends on an option that wasn't declared.
+pub fn Options.check_known(self, when: Condition) fails OptionError {
+  claim succeeds == @knows(when)
+
+  for option in when.options() {
+    if not @names.has(option) { fail :unknown(option) }
+  }
+}
+
+pub spec fn Options.knows(self, when: Condition) -> Bool {
+  every option: Text {
+    if when.mentions(option) { @names.has(option) }
+  }
+}
+
+// Whether these choices name only declared options, and agree with each other and earlier ones.
+pub spec fn Options.allows(self, on: [Text], off: [Text]) -> Bool {
+  (every option in on { @allows_setting(option, true) })
+    and every option in off { @allows_setting(option, false) and not on.has(option) }
+}
+
+spec fn Options.allows_setting(self, option: Text, is_on: Bool) -> Bool {
+  @names.has(option) and @chosen.get(option) != some(not is_on)
+}
+
+// An option's setting once these choices are made, or none if it's still open.
+pub spec fn Options.setting_after(self, option: Text, on: [Text], off: [Text]) -> Bool? {
+  if on.has(option) { true } else if off.has(option) { false } else { @chosen.get(option) }
+}
