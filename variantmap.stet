@@ -110,6 +110,25 @@ pub fn VariantMap.choose(self, on: [Text] = [], off: [Text] = []) -> VariantMap<
   VariantMap { options: narrowed, trees }
 }
 
+// Fixes every option, with the listed ones on and all other open ones off, and returns that
+// combination's ordinary map.
+pub fn VariantMap.to_map(self, on: [Text] = []) -> Map<K, V> fails OptionError {
+  claim succeeds == @options.allows(on, [])
+  claim if succeeds {
+    every key: K {
+      result.get(key) == @at(key, SpecMap.of(@options.choose(on, []).chosen))
+    }
+  }
+
+  chosen = @options.choose(on, []).chosen
+  var plain = Map<K, V>()
+  for key, tree in @trees {
+    if tree.get(chosen) is some(value) { plain[key] = value }
+  }
+
+  plain
+}
+
 // Returns the key's value when the listed options are on, and all other open ones are off.
 pub fn VariantMap.get(self, key: K, on: [Text] = []) -> V? fails OptionError {
   claim succeeds == @options.allows(on, [])

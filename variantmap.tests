@@ -153,3 +153,36 @@ test "choosing one option at a time is like choosing them together" (
   for option in choices.set_to(true) { map = map.choose(on: [option]) }
   expect map == choices.made_in(built(edits))
 }
+
+test "fixing every option gives an ordinary map" {
+  loaded = Map<Text, Text>.of_pairs([("roof", "glass"), ("hitch", "fixed")])
+  expect car().to_map(on: ["sunroof", "towbar"]) == loaded
+  expect car().choose(on: ["towbar"]).to_map(on: ["sunroof"]) == loaded
+  expect car().choose(on: ["sunroof", "towbar"], off: ["sport"]).to_map() == loaded
+  expect car().to_map(on: ["sunrof"]) fails :unknown("sunrof")
+  expect car().choose(off: ["sport"]).to_map(on: ["sport"]) fails :contradicted("sport")
+}
+
+test "the ordinary map is the one that the edits would make" (edits: List<Edit>, choices: Choices) {
+  map = built(edits)
+  for on in combinations() { expect map.to_map(on) == replayed(edits, on) }
+  expect choices.made_in(map).to_map() == replayed(edits, choices.set_to(true))
+}
+
+test "a map with no options is an ordinary one" {
+  var map = VariantMap<Int, Int>.new([])
+  expect map.to_map().is_empty()
+  map.insert(1, 10)
+  map.insert(2, 20)
+  map.insert(3, 30, Condition.impossible())
+  map.remove(1)
+  expect map.to_map() == Map.of_pairs([(2, 20)])
+}
+
+test "a stored none isn't mistaken for absence" {
+  var map = VariantMap<Int, Int?>.new(["a"])
+  blank: Int? = none
+  map.insert(1, blank, Condition.on("a"))
+  expect map.lookup(1).get(some(blank)) == Condition.on("a")
+  expect map.to_map(on: ["a"]).has(1) and not map.to_map().has(1)
+}
