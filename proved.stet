@@ -1,9 +1,9 @@
 // The package's laws, in terms of the calls that its users make. This file is only here for its
 // proofs, and users can't import it.
 
-import ./lemmas { difference, is_canonical, turning_point }
+import ./lemmas { difference, goes_by_settings, is_canonical, turning_point }
 import ./tree { Combination }
-import ./variantmap { Condition, VariantMap }
+import ./variantmap { Condition, VariantMap, equal_when_they_agree }
 
 pub type Parts = VariantMap<Text, Int>
 
@@ -54,4 +54,39 @@ pub proof fn named_options_make_a_difference(map: Parts, key: Text, value: Int?,
     prove when.at(c.with_entry(option, true)) != when.at(c.with_entry(option, false))
     prove map.at(key, c.with_entry(option, true)) != map.at(key, c.with_entry(option, false))
   }
+}
+
+// Inserts the value, or removes the key if there's none.
+fn edited(take map: Parts, key: Text, value: Int?, when: Condition) -> Parts {
+  if value is some(number) { map.insert(key, number, when) } else { map.remove(key, when) }
+  map
+}
+
+// Makes the same choice and the same edit in both orders, and compares the maps.
+pub fn choosing_and_editing_commute(
+  map: Parts,
+  on: [Text],
+  off: [Text],
+  key: Text,
+  value: Int?,
+  when: Condition,
+) -> Bool {
+  claim if map.options.allows(on, off) and map.options.knows(when) { succeeds and result }
+
+  chosen_first = edited(map.choose(on, off), key, value, when)
+  edited_first = edited(map, key, value, when).choose(on, off)
+
+  // Applying the map's earlier choices changes nothing, since the later ones include them.
+  prove every c: Combination {
+    when.at(chosen_first.with_choices(c)) == when.at(map.with_choices(chosen_first.with_choices(c)))
+  } by {
+    goes_by_settings(
+      when.tree,
+      chosen_first.with_choices(c),
+      map.with_choices(chosen_first.with_choices(c)),
+    )
+  }
+
+  proof equal_when_they_agree(chosen_first, edited_first)
+  chosen_first == edited_first
 }

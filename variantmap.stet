@@ -3,6 +3,7 @@
 pub module
 
 import ./condition
+import ./lemmas { is_canonical }
 import ./options { Options }
 import ./tree { Combination, Tree }
 
@@ -13,7 +14,7 @@ pub type OptionError = options.OptionError
 // Two maps are `==` exactly when they have the same options, the same choices, and the same entries
 // in every combination.
 pub type VariantMap<K: Key + Copy + Owned, V: Key + Copy + Owned> {
-  options: Options,
+  internal readonly options: Options,
   trees: Map<K, Tree<V?>>,
 }
   // A key that's absent from every combination isn't stored.
@@ -176,5 +177,19 @@ pub spec fn VariantMap.is_edit_of(
   identical(@options, before.options) and every other: K, c: Combination {
     @at(other, c)
       == if other == key and when.at(@with_choices(c)) { value } else { before.at(other, c) }
+  }
+}
+
+// Maps with the same options and choices are `==` if they agree in every combination.
+pub proof fn equal_when_they_agree<K: Key + Copy + Owned, V: Key + Copy + Owned>(
+  a: VariantMap<K, V>,
+  b: VariantMap<K, V>,
+) {
+  require a.options == b.options
+  require every key: K, c: Combination { a.at(key, c) == b.at(key, c) }
+  claim a == b
+
+  prove every key: K { a.trees.get(key) == b.trees.get(key) } by {
+    is_canonical(a.tree_of(key), b.tree_of(key))
   }
 }
