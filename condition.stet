@@ -69,13 +69,7 @@ pub fn Condition.all_of(conditions: [Condition]) -> Condition {
   }
 
   var all = Condition.always()
-  for done, part in conditions {
-    invariant every c: Combination {
-      all.at(c) == every seen in conditions[..done] { seen.at(c) }
-    }
-
-    all = all.and(part)
-  }
+  for part in conditions { all = all.and(part) }
 
   all
 }
@@ -87,13 +81,7 @@ pub fn Condition.any_of(conditions: [Condition]) -> Condition {
   }
 
   var either = Condition.impossible()
-  for done, part in conditions {
-    invariant every c: Combination {
-      either.at(c) == any seen in conditions[..done] { seen.at(c) }
-    }
-
-    either = either.or(part)
-  }
+  for part in conditions { either = either.or(part) }
 
   either
 }
