@@ -2,6 +2,7 @@
 
 part terms
 
+import ./lemmas { goes_by_settings }
 import ./tree { Combination, Tree, branch }
 
 // Two conditions are `==` exactly when they hold in the same combinations, however they were built.
@@ -142,3 +143,8 @@ pub fn by_value<T: Key + Copy + Owned>(tree: Tree<T>) -> Map<T, Condition> {
 pub spec fn Condition.at(self, c: Combination) -> Bool { @tree.at(c) }
 
 pub spec fn Condition.mentions(self, option: Str) -> Bool { @tree.mentions(option) }
+
+// Whether the listed options are the ones that are on in the combination.
+pub spec fn has_just(c: Combination, on: [Text]) -> Bool {
+  every option: Text { (c.get(option) == true) == on.has(option) }
+}

@@ -25,7 +25,7 @@ pub proof fn goes_by_settings<T: Key + Copy + Owned>(
   d: Combination,
 ) {
   require every option: Text {
-    if tree.mentions(option) { c.get(option) == d.get(option) }
+    if tree.mentions(option) { (c.get(option) == true) == (d.get(option) == true) }
   }
 
   claim tree.at(c) == tree.at(d)

@@ -32,6 +32,8 @@ VariantMap is Equal
 // Returns a map that's empty in every combination of the options.
 pub fn VariantMap.new(option_names: [Text]) -> VariantMap<K, V> {
   claim every key: K, c: Combination { result.at(key, c) is none }
+  claim every option: Text { result.options.names.has(option) == option_names.has(option) }
+  claim result.options.chosen.is_empty()
 
   VariantMap { options: Options.new(option_names), trees: Map() }
 }
