@@ -36,6 +36,20 @@ pub proof fn goes_by_settings<T: Key + Copy + Owned>(
   }
 }
 
+// Making some choices again, after a set that includes them, doesn't change a tree's value.
+pub proof fn ignores_repeats<T: Key + Copy + Owned>(
+  tree: Tree<T>,
+  c: Combination,
+  few: Map<Text, Bool>,
+  all: Map<Text, Bool>,
+) {
+  require every option, is_on in few { all.get(option) == is_on }
+  claim tree.at(c.union(SpecMap.of(all)).union(SpecMap.of(few)))
+    == tree.at(c.union(SpecMap.of(all)))
+
+  goes_by_settings(tree, c.union(SpecMap.of(all)).union(SpecMap.of(few)), c.union(SpecMap.of(all)))
+}
+
 spec fn node_count<T: Key + Copy + Owned>(tree: Tree<T>) -> Int {
   claim result >= 1
 

@@ -1,7 +1,7 @@
 // The package's laws, in terms of the calls that its users make. This file is only here for its
 // proofs, and users can't import it.
 
-import ./lemmas { difference, goes_by_settings, is_canonical, turning_point }
+import ./lemmas { difference, ignores_repeats, is_canonical, turning_point }
 import ./tree { Combination }
 import ./variantmap { Condition, VariantMap, equal_when_they_agree }
 
@@ -80,11 +80,7 @@ pub fn choosing_and_editing_commute(
   prove every c: Combination {
     when.at(chosen_first.with_choices(c)) == when.at(map.with_choices(chosen_first.with_choices(c)))
   } by {
-    goes_by_settings(
-      when.tree,
-      chosen_first.with_choices(c),
-      map.with_choices(chosen_first.with_choices(c)),
-    )
+    ignores_repeats(when.tree, c, map.options.chosen, chosen_first.options.chosen)
   }
 
   proof equal_when_they_agree(chosen_first, edited_first)
