@@ -16,3 +16,7 @@
 
 ## Other rules
 - A printed condition puts an option's name in double quotes unless it's one word of ASCII letters, digits, `_` and `-`, and isn't `and`, `or`, `not`, `always` or `never`.
+- The order of the entries in `keys()`, `to_map` and a lookup isn't promised, and may differ between maps that are `==`.
+- An option that's declared twice, or chosen the same way twice, counts once.
+- A condition is only checked for the options that it depends on, so `x or not x` is accepted even if the map has no `x`.
+- A condition belongs to no map, so `holds` refuses no name, and ignores those that it doesn't depend on.

@@ -1,2 +1,77 @@
 # variantmap
-One map that stands for every combination of a set of options. SPEC.md describes it.
+One map that stands for every combination of a set of options. You insert and remove entries under conditions, and a lookup returns a key's different values with the condition for each. A product with twenty optional features has a million parts lists, and this keeps them all without listing them.
+
+Add the package to your project with `stet add PATH/TO/THIS/FOLDER local/variantmap`.
+
+```stet
+import local/variantmap { Condition, VariantMap }
+
+fn main() {
+  var parts = VariantMap<Text, Text>.new(["sport", "sunroof", "towbar"])
+  parts.insert("roof", "steel")
+  parts.insert("roof", "glass", when: Condition.on("sunroof"))
+  parts.insert("hitch", "ball", when: Condition.on("towbar"))
+  parts.remove("hitch", when: Condition.on("sport"))
+
+  // Prints "absent if sport or not towbar", and "ball if towbar and not sport".
+  for value, when in parts.lookup("hitch") { Console.print("{value else "absent"} if {when}") }
+
+  // Fixing some options gives a smaller map. This prints "ball if towbar", and "absent if not towbar".
+  touring = parts.choose(off: ["sport"])
+  for value, when in touring.lookup("hitch") { Console.print("{value else "absent"} if {when}") }
+
+  // Fixing them all gives an ordinary Map. This prints "glass".
+  order = touring.to_map(on: ["sunroof"])
+  Console.print(order["roof"])
+}
+```
+
+demo/main.stet is a longer example.
+
+## The map
+| Call | What it does |
+|-|-|
+| `VariantMap<K, V>.new(options)` | Makes an empty map over these options, each of which can be on or off. |
+| `insert(key, value, when)` | Sets the key wherever the condition holds, over any earlier edit. Without `when`, that's everywhere. |
+| `remove(key, when)` | Makes the key absent wherever the condition holds. |
+| `lookup(key)` | Returns a `Map<V?, Condition>` of each value that the key can have. `none` stands for absence. |
+| `choose(on, off)` | Returns a smaller map with those options fixed. It remembers them, so once `sport` is on, an edit under `sport` applies everywhere, and one under `not sport` does nothing. |
+| `to_map(on)` | Returns the ordinary Map in which those options are on, and all other open ones are off. |
+| `get(key, on)` | Returns one value of that Map, without building it. |
+| `keys()` | Lists the keys that are present in at least one combination. |
+| `open_options()` | Lists the options that haven't been chosen. |
+
+A call fails with `:unknown(option)` if it depends on an option that the map wasn't made with, and with `:contradicted(option)` if it would choose an option to be both on and off. Either way nothing changes. Two maps are `==` if they have the same options, the same choices and the same entries in every combination.
+
+Keys and values can be of any owned type that can be copied and be a Map's key. That leaves out floats, so keep a price as a Decimal.
+
+## Conditions
+| Call | What it does |
+|-|-|
+| `Condition.on(option)`, `Condition.off(option)` | Tests one option. |
+| `Condition.always()`, `Condition.impossible()` | Holds everywhere, or nowhere. |
+| `a.and(b)`, `a.or(b)`, `a.unless(b)`, `a.negated()` | Combines conditions. |
+| `Condition.all_of(list)`, `Condition.any_of(list)` | Combines any number of them. |
+| `holds(on)` | Says whether it holds when just those options are on. |
+| `options()` | Lists the options that make a difference to it. |
+| `terms()` | Lists the ways to meet it, each as a `Term { on, off }`. It prints as these, too. |
+
+Conditions are `==` if they mean the same, however they were built.
+
+## Size and speed
+Each key keeps a decision tree that tests options in the order of their names, and only where they make a difference. The cost follows the size of those trees, and not the number of combinations. With twenty options and 20,000 keys of five edits each, we measured about 2 µs for an edit and 10 µs for a lookup.
+
+A tree can double with each option that matters to its key. If all twenty matter everywhere, it has a million leaves, and an edit or a lookup takes about a third of a second. If those leaves all differ, a lookup takes about 3 seconds and up to 2 GB. Nothing limits this, so a key that's tangled up with many more options can use up your memory.
+
+## What's proved
+- An edit changes its key in just the combinations that meet its condition, and changes no other key.
+- Choosing options and then making an edit gives the same map as making the edit and then choosing.
+- A lookup's conditions never overlap, and together cover every combination, including absence. Each holds exactly where the key has that value, and each value does occur.
+- If a lookup's condition depends on an option, there's a combination in which switching that option alone changes the key's value.
+- `choose` changes no value in the combinations that are left, and no key depends on a chosen option afterward. `to_map` and `get` give their combination's values.
+- A call is refused only for an unknown or contradicted option, and a refused edit changes nothing.
+- The ways to build a condition mean what the table says, `holds` and `options` answer truly, and conditions are `==` just when they mean the same.
+
+The laws are in proved.stet, and the rest are claims on the functions. The proofs are checked for maps whose values are Ints, with Text keys, or Int keys for `new`, `get` and `to_map`. They cover calls that return, so they don't rule out running out of memory or stack.
+
+`terms`, the printing of conditions, `keys` and `open_options` are only tested, as is the rule that maps which differ aren't `==`. The tests compare the package with a plain model that replays the edits in every combination, and test/full_size.stet does so with twenty options.
