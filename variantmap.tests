@@ -186,3 +186,16 @@ test "a stored none isn't mistaken for absence" {
   expect map.lookup(1).get(some(blank)) == Condition.on("a")
   expect map.to_map(on: ["a"]).has(1) and not map.to_map().has(1)
 }
+
+expect "{OptionError.unknown("sunrof")}" == `there's no option called "sunrof"`
+expect "{OptionError.contradicted("sport")}" == `the option "sport" can't be both on and off`
+
+test "an option that's declared twice counts once" {
+  expect VariantMap<Int, Int>.new(["b", "a", "b"]).open_options() == ["b", "a"]
+}
+
+test "an unknown option that makes no difference to a condition is accepted" {
+  var parts = car()
+  parts.insert("wing", "carbon", Condition.on("x").or(Condition.off("x")))
+  expect parts.get("wing") == "carbon"
+}
