@@ -47,6 +47,7 @@ pub proof fn ignores_repeats<T: Key + Copy + Owned>(
   claim tree.at(c.union(SpecMap.of(all)).union(SpecMap.of(few)))
     == tree.at(c.union(SpecMap.of(all)))
 
+  // The two combinations give each option the same setting.
   goes_by_settings(tree, c.union(SpecMap.of(all)).union(SpecMap.of(few)), c.union(SpecMap.of(all)))
 }
 
