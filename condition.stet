@@ -88,7 +88,20 @@ pub fn Condition.any_of(conditions: [Condition]) -> Condition {
 }
 
 // Whether the condition holds when the listed options are on, and all others are off.
-pub fn Condition.holds(self, on: [Text]) -> Bool { @tree.get(Map.of(on, option => (option, true))) }
+pub fn Condition.holds(self, on: [Text]) -> Bool {
+  claim every c: Combination {
+    if has_just(c, on) { result == @at(c) }
+  }
+
+  settings = Map.of(on, option => (option, true))
+  prove every c: Combination {
+    if has_just(c, on) { @at(c) == @at(SpecMap.of(settings)) }
+  } by {
+    goes_by_settings(@tree, c, SpecMap.of(settings))
+  }
+
+  @tree.get(settings)
+}
 
 // Returns the options that make a difference to the condition, sorted by name.
 pub fn Condition.options(self) -> List<Text> {
@@ -110,6 +123,12 @@ pub fn by_value<T: Key + Copy + Owned>(tree: Tree<T>) -> Map<T, Condition> {
   claim every _, when in result {
     every option: Text {
       if tree.starts_after(option) { when.tree.starts_after(option) }
+    }
+  }
+
+  claim every _, when in result {
+    every option: Text {
+      if when.mentions(option) { tree.mentions(option) }
     }
   }
 

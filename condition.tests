@@ -5,6 +5,14 @@ test "a condition holds where its formula is true" (formula: Formula) {
   for on in combinations() { expect condition.holds(on) == formula.is_true(on) }
 }
 
+test "holds ignores repeats, order and any number of other names" {
+  others = List.filled_by(each(0..=64), n => "other_{n}")
+  condition = Condition.on("a").and(Condition.on("b")).unless(Condition.on("c"))
+  expect condition.holds(others + ["b", "a", "b"])
+  expect not condition.holds(others + ["a", "a"])
+  expect not condition.holds(others + ["a", "b", "c"])
+}
+
 test "conditions are equal exactly when they mean the same" (left: Formula, right: Formula) {
   means_the_same = combinations().all(on => left.is_true(on) == right.is_true(on))
   expect (left.condition() == right.condition()) == means_the_same

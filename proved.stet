@@ -1,7 +1,8 @@
 // The package's laws, in terms of the calls that its users make. This file is only here for its
 // proofs, and users can't import it.
 
-import ./lemmas { difference, ignores_repeats, is_canonical, turning_point }
+import ./condition { has_just }
+import ./lemmas { difference, goes_by_settings, ignores_repeats, is_canonical, turning_point }
 import ./tree { Combination }
 import ./variantmap { Condition, VariantMap, equal_when_they_agree }
 
@@ -26,6 +27,32 @@ pub proof fn conditions_never_overlap(map: Parts, key: Text, c: Combination) {
 pub proof fn conditions_cover_every_combination(map: Parts, key: Text, c: Combination) {
   claim if map.lookup(key) returns answer {
     any _, when in answer { when.at(c) }
+  }
+}
+
+// Every list stands for a combination, so the claim on `holds` leaves out no list.
+spec fn combination_of(on: [Text]) -> Combination {
+  claim has_just(result, on)
+
+  last = on.last() else return SpecMap<Text, Bool>()
+  combination_of(on[..on.size - 1]).with_entry(last, true)
+}
+
+// Asking a lookup's conditions picks out the value that `get` gives, and no other. On a smaller map
+// that's so whether or not `on` repeats the earlier choices, which a condition knows nothing about.
+pub proof fn holds_picks_the_value_that_get_gives(map: Parts, key: Text, on: [Text]) {
+  claim if map.lookup(key) returns answer and map.get(key, on) returns actual {
+    answer.has(actual) and every value, when in answer {
+      if when.holds(on) returns is_picked { is_picked == (value == actual) }
+    }
+  }
+
+  if map.lookup(key) returns answer and map.options.choose(on, []) returns fixed {
+    prove every _, when in answer {
+      when.at(combination_of(on)) == when.at(SpecMap.of(fixed.chosen))
+    } by {
+      goes_by_settings(when.tree, combination_of(on), SpecMap.of(fixed.chosen))
+    }
   }
 }
 

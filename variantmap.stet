@@ -82,6 +82,11 @@ pub fn VariantMap.lookup(self, key: K) -> Map<V?, Condition> {
   }
 
   claim every _, when in result { when != Condition.impossible() }
+  claim every _, when in result {
+    every option: Text {
+      if when.mentions(option) { not @options.chosen.has(option) }
+    }
+  }
 
   condition.by_value(@tree_of(key))
 }
