@@ -68,6 +68,16 @@ spec fn side<T: Key + Copy + Owned>(tree: Tree<T>, option: Text, is_on: Bool) ->
   }
 }
 
+// Going to one side is the same as setting the option that way.
+pub proof fn sides_are_settings(tree: Tree<Bool>, option: Text) {
+  require if tree is :split(split) { option <= split.option }
+  claim every is_on: Bool, c: Combination {
+    side(tree, option, is_on).at(c) == tree.at(c.with_entry(option, is_on))
+  } by {
+    ignores_earlier(side(tree, option, is_on), option, is_on, c)
+  }
+}
+
 // A combination in which two different trees have different values. It follows the earliest test
 // in either of them to a side where they still differ.
 pub spec fn difference<T: Key + Copy + Owned>(a: Tree<T>, b: Tree<T>) -> Combination {

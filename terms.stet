@@ -8,6 +8,8 @@ pub data Term { on: List<Text> = [], off: List<Text> = [] }
 // Returns terms such that the condition holds exactly where at least one of them does. They may
 // overlap, but no term, and no option in a term, could be left out.
 pub fn Condition.terms(self) -> List<Term> {
+  claim every c: Combination { any_is_met(result, c) == @at(c) }
+
   var terms = List<Term>(), path = Term {}
   _ = cover(self, self, edit path, edit terms)
   terms
@@ -33,6 +35,13 @@ fn cover(
   edit path: Term,
   edit terms: List<Term>,
 ) -> Condition {
+  proved require needed.implies(allowed)
+  claim needed.implies(result) and result.implies(allowed)
+  claim path == old path
+  claim every c: Combination {
+    any_is_met(terms, c) == (any_is_met(old terms, c) or (path.at(c) and result.at(c)))
+  }
+
   if needed.tree is :leaf(false) { return needed }
   if allowed.tree is :leaf(true) {
     terms.push(path)
@@ -70,6 +79,14 @@ fn first_option(needed: Condition, allowed: Condition) -> Text {
 
 // Returns the condition with the option off, and with it on. No option in it may come earlier.
 fn Condition.sides(self, option: Str) -> (Condition, Condition) {
+  proved require if @tree is :split(split) { option <= split.option }
+  claim every c: Combination { result.0.at(c) == @at(c.with_entry(option, false)) }
+  claim every c: Combination { result.1.at(c) == @at(c.with_entry(option, true)) }
+  claim every c: Combination {
+    @at(c) == if c.get(option) == true { result.1.at(c) } else { result.0.at(c) }
+  }
+
+  proof sides_are_settings(@tree, option)
   match @tree {
     :split(split) if split.option == option =>
       (Condition { tree: split.off }, Condition { tree: split.on })
@@ -92,4 +109,19 @@ fn spelled(option: Str) -> Text {
     not option.is_empty() and option.bytes.all(b => b.is_letter() or b.is_digit() or b is '_' | '-')
   if is_word and option is not "and" | "or" | "not" | "always" | "never" { return option }
   "\"" + option.replace("\\", "\\\\").replace("\"", "\\\"") + "\""
+}
+
+// Whether a combination meets the term, for claims.
+pub spec fn Term.at(self, c: Combination) -> Bool {
+  (every option in @on { c.get(option) == true }) and every option in @off { c.get(option) != true }
+}
+
+pub spec fn any_is_met(terms: [Term], c: Combination) -> Bool {
+  any term in terms { term.at(c) }
+}
+
+spec fn Condition.implies(self, other: Condition) -> Bool {
+  every c: Combination {
+    if @at(c) { other.at(c) }
+  }
 }
