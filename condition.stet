@@ -40,18 +40,21 @@ pub fn Condition.off(option: Str) -> Condition {
 
 pub fn Condition.negated(self) -> Condition {
   claim every c: Combination { result.at(c) == not @at(c) }
+  claim result.keeps_to(self, self)
 
   Condition.always().unless(self)
 }
 
 pub fn Condition.and(self, other: Condition) -> Condition {
   claim every c: Combination { result.at(c) == (@at(c) and other.at(c)) }
+  claim result.keeps_to(self, other)
 
   @unless(other.negated())
 }
 
 pub fn Condition.or(self, other: Condition) -> Condition {
   claim every c: Combination { result.at(c) == (@at(c) or other.at(c)) }
+  claim result.keeps_to(self, other)
 
   Condition { tree: @tree.overwritten(other.tree, true) }
 }
@@ -59,6 +62,7 @@ pub fn Condition.or(self, other: Condition) -> Condition {
 // Holds where this condition does and the other doesn't.
 pub fn Condition.unless(self, other: Condition) -> Condition {
   claim every c: Combination { result.at(c) == (@at(c) and not other.at(c)) }
+  claim result.keeps_to(self, other)
 
   Condition { tree: @tree.overwritten(other.tree, false) }
 }
@@ -162,6 +166,13 @@ pub fn by_value<T: Key + Copy + Owned>(tree: Tree<T>) -> Map<T, Condition> {
 pub spec fn Condition.at(self, c: Combination) -> Bool { @tree.at(c) }
 
 pub spec fn Condition.mentions(self, option: Str) -> Bool { @tree.mentions(option) }
+
+// Whether the condition depends only on options that `a` or `b` does.
+pub spec fn Condition.keeps_to(self, a: Condition, b: Condition) -> Bool {
+  every option: Text {
+    if @mentions(option) { a.mentions(option) or b.mentions(option) }
+  }
+}
 
 // Whether the listed options are the ones that are on in the combination.
 pub spec fn has_just(c: Combination, on: [Text]) -> Bool {

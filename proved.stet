@@ -83,6 +83,20 @@ pub proof fn named_options_make_a_difference(map: Parts, key: Text, value: Int?,
   }
 }
 
+// The same goes for the terms, which are what a person reads.
+pub proof fn options_in_terms_make_a_difference(map: Parts, key: Text, value: Int?, option: Text) {
+  claim if map.lookup(key) returns answer
+      and answer.get(value) is some(when)
+      and when.terms() returns terms
+      and (any term in terms { term.mentions(option) }) {
+    any c: Combination {
+      map.at(key, c.with_entry(option, true)) != map.at(key, c.with_entry(option, false))
+    }
+  }
+
+  named_options_make_a_difference(map, key, value, option)
+}
+
 // Inserts the value, or removes the key if there's none.
 fn edited(take map: Parts, key: Text, value: Int?, when: Condition) -> Parts {
   if value is some(number) { map.insert(key, number, when) } else { map.remove(key, when) }

@@ -9,6 +9,11 @@ pub data Term { on: List<Text> = [], off: List<Text> = [] }
 // overlap, but no term, and no option in a term, could be left out.
 pub fn Condition.terms(self) -> List<Term> {
   claim every c: Combination { any_is_met(result, c) == @at(c) }
+  claim every term in result {
+    every option: Text {
+      if term.mentions(option) { @mentions(option) }
+    }
+  }
 
   var terms = List<Term>(), path = Term {}
   _ = cover(self, self, edit path, edit terms)
@@ -40,6 +45,15 @@ fn cover(
   claim path == old path
   claim every c: Combination {
     any_is_met(terms, c) == (any_is_met(old terms, c) or (path.at(c) and result.at(c)))
+  }
+
+  claim result.keeps_to(needed, allowed)
+  claim every term in terms {
+    (old terms).has(term) or every option: Text {
+      if term.mentions(option) {
+        path.mentions(option) or needed.mentions(option) or allowed.mentions(option)
+      }
+    }
   }
 
   if needed.tree is :leaf(false) { return needed }
@@ -115,6 +129,8 @@ fn spelled(option: Str) -> Text {
 pub spec fn Term.at(self, c: Combination) -> Bool {
   (every option in @on { c.get(option) == true }) and every option in @off { c.get(option) != true }
 }
+
+pub spec fn Term.mentions(self, option: Text) -> Bool { @on.has(option) or @off.has(option) }
 
 pub spec fn any_is_met(terms: [Term], c: Combination) -> Bool {
   any term in terms { term.at(c) }
