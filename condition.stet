@@ -2,7 +2,7 @@
 
 part terms
 
-import ./lemmas { goes_by_settings, sides_are_settings }
+import ./lemmas { goes_by_settings, is_canonical, sides_are_settings }
 import ./tree { Combination, Tree, branch }
 
 // Two conditions are `==` exactly when they hold in the same combinations, however they were built.

@@ -18,6 +18,12 @@ proof fn ignores_earlier<T: Key + Copy + Owned>(
   }
 }
 
+// An option that comes before a tree's first test isn't tested further down.
+proof fn skips_earlier(tree: Tree<Bool>, option: Text) {
+  require tree.starts_after(option)
+  claim not tree.mentions(option)
+}
+
 // A tree's value depends only on the settings of the options that it tests.
 pub proof fn goes_by_settings<T: Key + Copy + Owned>(
   tree: Tree<T>,
@@ -71,6 +77,10 @@ spec fn side<T: Key + Copy + Owned>(tree: Tree<T>, option: Text, is_on: Bool) ->
 // Going to one side is the same as setting the option that way.
 pub proof fn sides_are_settings(tree: Tree<Bool>, option: Text) {
   require if tree is :split(split) { option <= split.option }
+  claim every is_on: Bool { not side(tree, option, is_on).mentions(option) } by {
+    skips_earlier(side(tree, option, is_on), option)
+  }
+
   claim every is_on: Bool, c: Combination {
     side(tree, option, is_on).at(c) == tree.at(c.with_entry(option, is_on))
   } by {

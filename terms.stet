@@ -8,6 +8,8 @@ pub data Term { on: List<Text> = [], off: List<Text> = [] }
 // Returns terms such that the condition holds exactly where at least one of them does. They may
 // overlap, but no term, and no option in a term, could be left out.
 pub fn Condition.terms(self) -> List<Term> {
+  claim terminates
+  claim never panics except ["deep recursion", "deep values"]
   claim every c: Combination { any_is_met(result, c) == @at(c) }
   claim every term in result {
     every option: Text {
@@ -41,6 +43,8 @@ fn cover(
   edit terms: List<Term>,
 ) -> Condition {
   proved require needed.implies(allowed)
+  decreases options_in(needed, allowed).size()
+  claim terminates
   claim needed.implies(result) and result.implies(allowed)
   claim path == old path
   claim every c: Combination {
@@ -62,14 +66,24 @@ fn cover(
     return allowed
   }
 
+  // Neither is a leaf now, since only a leaf can hold everywhere or nowhere.
+  prove if needed.tree is :leaf(true) { allowed.tree == :leaf(true) } by {
+    is_canonical(allowed.tree, :leaf(true))
+  }
+
+  prove if allowed.tree is :leaf(false) { needed.tree == :leaf(false) } by {
+    is_canonical(needed.tree, :leaf(false))
+  }
+
   option = first_option(needed, allowed)
   (needed_off, needed_on) = needed.sides(option)
   (allowed_off, allowed_on) = allowed.sides(option)
+  proof fewer_options_without(option, needed, allowed)
 
   // A term only names the option where the other setting isn't allowed.
   path.on.push(option)
 
-  // allow(may-not-terminate): each inner call only sees options that come after this one.
+  // allow(deep-input): it goes one level deeper for each option that the condition depends on.
   covered_on = cover(needed_on.unless(allowed_off), allowed_on, edit path, edit terms)
   _ = path.on.pop()
 
@@ -78,6 +92,7 @@ fn cover(
   _ = path.off.pop()
 
   rest = needed_on.unless(covered_on).or(needed_off.unless(covered_off))
+  prove rest.keeps_to(needed, allowed) and not rest.mentions(option)
   covered_both = cover(rest, allowed_on.and(allowed_off), edit path, edit terms)
   covered_on.unless(Condition.off(option))
     .or(covered_off.unless(Condition.on(option)))
@@ -99,6 +114,8 @@ fn Condition.sides(self, option: Str) -> (Condition, Condition) {
   claim every c: Combination {
     @at(c) == if c.get(option) == true { result.1.at(c) } else { result.0.at(c) }
   }
+
+  claim not result.0.mentions(option) and not result.1.mentions(option)
 
   proof sides_are_settings(@tree, option)
   match @tree {
@@ -139,5 +156,32 @@ pub spec fn any_is_met(terms: [Term], c: Combination) -> Bool {
 spec fn Condition.implies(self, other: Condition) -> Bool {
   every c: Combination {
     if @at(c) { other.at(c) }
+  }
+}
+
+spec fn tested_by(tree: Tree<Bool>) -> SpecSet<Text> {
+  claim every option: Text { result.has(option) == tree.mentions(option) }
+
+  :split(split) = tree else return SpecSet<Text>()
+  tested_by(split.off).union(tested_by(split.on)).with_key(split.option)
+}
+
+spec fn options_in(a: Condition, b: Condition) -> SpecSet<Text> {
+  claim every option: Text {
+    result.has(option) == (a.mentions(option) or b.mentions(option))
+  }
+
+  tested_by(a.tree).union(tested_by(b.tree))
+}
+
+// This is why `cover` ends: its inner calls lose one option, and gain none.
+proof fn fewer_options_without(option: Text, a: Condition, b: Condition) {
+  require a.mentions(option) or b.mentions(option)
+  claim every x: Condition, y: Condition {
+    if x.keeps_to(a, b) and y.keeps_to(a, b) and not x.mentions(option) and not y.mentions(option) {
+      options_in(x, y).size() < options_in(a, b).size()
+    }
+  } by {
+    pigeonhole(options_in(x, y).keys(), name => name, options_in(a, b).without(option).keys())
   }
 }
