@@ -3,6 +3,7 @@
 part terms
 
 import ./lemmas { goes_by_settings, is_canonical, sides_are_settings }
+import ./reading { is_name, is_phrase, reads_as_true }
 import ./tree { Combination, Tree, branch }
 
 // Two conditions are `==` exactly when they hold in the same combinations, however they were built.

@@ -72,7 +72,10 @@ test "a condition prints as a short formula" {
 test "a name that could be misread is quoted" {
   expect "{Condition.on("tow-bar_2")}" == "tow-bar_2"
   expect "{Condition.off("nuts and bolts")}" == `not "nuts and bolts"`
-  expect "{Condition.on("never")}" == `"never"`
+  for word in ["and", "or", "not", "always", "never", "(a)", "café"] {
+    expect "{Condition.on(word)}" == "\"{word}\""
+  }
+
   expect "{Condition.on("")}" == `""`
   expect "{Condition.on(`19" \ 20"`)}" == `"19\" \\ 20\""`
 }

@@ -14,6 +14,13 @@ pub proof fn conditions_are_equal_when_they_mean_the_same(a: Condition, b: Condi
   if every c: Combination { a.at(c) == b.at(c) } { is_canonical(a.tree, b.tree) }
 }
 
+// No choice of names can make one condition look like another.
+pub proof fn different_conditions_print_differently(a: Condition, b: Condition) {
+  claim if a.text() == b.text() { a == b }
+
+  conditions_are_equal_when_they_mean_the_same(a, b)
+}
+
 pub proof fn conditions_never_overlap(map: Parts, key: Text, c: Combination) {
   claim if map.lookup(key) returns answer {
     every value, when in answer {

@@ -25,10 +25,21 @@ pub fn Condition.terms(self) -> List<Term> {
 // Prints as in "(roof and tow) or not sport", or as "always" or "never".
 Condition is Shown {
   fn text(self) -> Text {
+    claim every c: Combination { reads_as_true(result, c) == @at(c) }
+
     match @terms() {
       [] => "never"
       [term] => term.words()
-      terms => terms.map(term => term.grouped_words()).join(" or ")
+      terms => {
+        parts = terms.map(term => term.grouped_words())
+        prove every c: Combination {
+          reads_as_true(parts.join(" or "), c) == any_is_met(terms, c)
+        } by {
+          reading.or_needs_one(parts, c, terms.map(term => term.at(c)))
+        }
+
+        parts.join(" or ")
+      }
     }
   }
 }
@@ -126,16 +137,48 @@ fn Condition.sides(self, option: Str) -> (Condition, Condition) {
 }
 
 fn Term.words(self) -> Text {
-  parts = @on.map(option => spelled(option)) + @off.map(option => "not {spelled(option)}")
+  claim every c: Combination { is_phrase(result, c, @at(c)) }
+
+  parts = @on.map(option => spelled(option)) + @off.map(option => denied(option))
+  prove every c: Combination {
+    if not parts.is_empty() { is_phrase(parts.join(" and "), c, @at(c)) }
+  } by {
+    reading.and_needs_all(
+      parts,
+      c,
+      @on.map(option => c.get(option) == true) + @off.map(option => c.get(option) != true),
+    )
+  }
+
   if parts.is_empty() { "always" } else { parts.join(" and ") }
 }
 
 fn Term.grouped_words(self) -> Text {
+  claim every c: Combination { is_phrase(result, c, @at(c)) } by {
+    reading.parentheses_change_nothing(@words(), c, @at(c))
+  }
+
   if @on.size + @off.size > 1 { "({@words()})" } else { @words() }
+}
+
+fn denied(option: Str) -> Text {
+  claim every c: Combination { is_phrase(result, c, c.get(option) != true) } by {
+    reading.not_denies_a_name(spelled(option), c, c.get(option) == true)
+  }
+
+  "not {spelled(option)}"
 }
 
 // Quotes a name that could be misread as part of the formula, such as "nuts and bolts".
 fn spelled(option: Str) -> Text {
+  claim every c: Combination { is_name(result, c, c.get(option) == true) } by {
+    if result == option {
+      reading.a_word_is_a_name(option, c)
+    } else {
+      reading.a_quotation_is_a_name(option, c)
+    }
+  }
+
   is_word =
     not option.is_empty() and option.bytes.all(b => b.is_letter() or b.is_digit() or b is '_' | '-')
   if is_word and option is not "and" | "or" | "not" | "always" | "never" { return option }
