@@ -111,6 +111,7 @@ pub fn Condition.holds(self, on: [Text]) -> Bool {
 // Returns the options that make a difference to the condition, sorted by name.
 pub fn Condition.options(self) -> List<Text> {
   claim every option: Text { result.has(option) == @mentions(option) }
+  claim every i in 1..result.size { result[i - 1] < result[i] }
 
   var options = Set<Text>()
   @tree.add_options_to(edit options)

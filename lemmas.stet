@@ -139,6 +139,24 @@ pub spec fn turning_point<T: Key + Copy + Owned>(tree: Tree<T>, option: Text) ->
   c.with_entry(split.option, is_on)
 }
 
+// A tree tests an option exactly when switching it can change the tree's value.
+pub proof fn tests_just_what_matters(tree: Tree<Bool>, option: Text) {
+  claim tree.mentions(option) == any c: Combination {
+    tree.at(c.with_entry(option, true)) != tree.at(c.with_entry(option, false))
+  }
+
+  if tree.mentions(option) {
+    c = turning_point(tree, option)
+    prove tree.at(c.with_entry(option, true)) != tree.at(c.with_entry(option, false))
+  } else {
+    prove every c: Combination {
+      tree.at(c.with_entry(option, true)) == tree.at(c.with_entry(option, false))
+    } by {
+      goes_by_settings(tree, c.with_entry(option, true), c.with_entry(option, false))
+    }
+  }
+}
+
 // Like ignores_earlier, when another option is set afterward.
 proof fn ignores_order<T: Key + Copy + Owned>(
   tree: Tree<T>,

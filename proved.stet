@@ -2,7 +2,10 @@
 // proofs, and users can't import it.
 
 import ./condition { has_just }
-import ./lemmas { difference, goes_by_settings, ignores_repeats, is_canonical, turning_point }
+import ./lemmas {
+  difference, goes_by_settings, ignores_repeats, is_canonical, tests_just_what_matters,
+  turning_point,
+}
 import ./tree { Combination }
 import ./variantmap { Condition, VariantMap, equal_when_they_agree }
 
@@ -12,6 +15,26 @@ pub proof fn conditions_are_equal_when_they_mean_the_same(a: Condition, b: Condi
   claim (a == b) == every c: Combination { a.at(c) == b.at(c) }
 
   if every c: Combination { a.at(c) == b.at(c) } { is_canonical(a.tree, b.tree) }
+}
+
+// The claim on `options` is about what a tree tests, and this says what that means.
+pub proof fn options_are_those_that_make_a_difference(when: Condition, option: Text) {
+  claim if when.options() returns options {
+    options.has(option) == any c: Combination {
+      when.at(c.with_entry(option, true)) != when.at(c.with_entry(option, false))
+    }
+  }
+
+  tests_just_what_matters(when.tree, option)
+}
+
+pub proof fn maps_are_equal_when_they_mean_the_same(a: Parts, b: Parts) {
+  spec agree = every key: Text, c: Combination { a.at(key, c) == b.at(key, c) }
+  spec have_same_options =
+    a.options.names == b.options.names and a.options.chosen == b.options.chosen
+  claim (a == b) == (have_same_options and agree)
+
+  if have_same_options and agree { equal_when_they_agree(a, b) }
 }
 
 // No choice of names can make one condition look like another.

@@ -3,7 +3,7 @@
 pub module
 
 import ./condition
-import ./lemmas { is_canonical }
+import ./lemmas { difference, is_canonical }
 import ./options { Options }
 import ./tree { Combination, Tree }
 
@@ -148,10 +148,28 @@ pub fn VariantMap.get(self, key: K, on: [Text] = []) -> V? fails OptionError {
 }
 
 // Returns each key that's present in at least one combination, in no particular order.
-pub fn VariantMap.keys(self) -> List<K> { @trees.keys() }
+pub fn VariantMap.keys(self) -> List<K> {
+  claim every key: K {
+    result.has(key) == any c: Combination { @at(key, c) is not none }
+  }
+
+  claim result.all_distinct(key => key)
+
+  // A stored tree isn't the empty one, so it differs from that somewhere.
+  prove every key, tree in @trees { @at(key, difference(tree, :leaf(none))) is not none }
+  @trees.keys()
+}
 
 // Returns the options that haven't been chosen yet, in the order that they were declared.
-pub fn VariantMap.open_options(self) -> List<Text> { @options.open() }
+pub fn VariantMap.open_options(self) -> List<Text> {
+  claim every option: Text {
+    result.has(option) == (@options.names.has(option) and not @options.chosen.has(option))
+  }
+
+  claim result.all_distinct(option => option)
+
+  @options.open()
+}
 
 fn VariantMap.tree_of(self, key: K) -> Tree<V?> { @trees.get(key) else :leaf(none) }
 

@@ -34,6 +34,14 @@ test "maps are equal exactly when every combination is" (left: List<Edit>, right
   expect (built(left + right) == built(right)) == means_the_same
 }
 
+test "maps with the same entries differ if their options or choices do" {
+  map = VariantMap<Int, Int>.new(["a", "b"])
+  expect map == VariantMap<Int, Int>.new(["b", "a"])
+  expect map != VariantMap<Int, Int>.new(["a"])
+  expect map != map.choose(off: ["a"])
+  expect map.choose(on: ["a"]) != map.choose(off: ["a"])
+}
+
 test "a key that's removed piece by piece leaves no trace" {
   var parts = car()
   parts.insert("wing", "carbon")
