@@ -24,6 +24,7 @@ pub fn Options.open(self) -> List<Text> { @names.keys().filter(option => not @ch
 // Returns these options with more of them chosen.
 pub fn Options.choose(self, on: [Text], off: [Text]) -> Options fails OptionError {
   claim succeeds == @allows(on, off)
+  claim if fails error { @is_fault_of_choice(error, on, off) }
   claim if succeeds { identical(result.names, @names) }
   claim if succeeds {
     every option: Text { result.chosen.get(option) == @setting_after(option, on, off) }
@@ -37,6 +38,11 @@ pub fn Options.choose(self, on: [Text], off: [Text]) -> Options fails OptionErro
 
 fn Options.set_all(edit self, options: [Text], is_on: Bool) fails OptionError {
   claim succeeds == every option in options { (old self).allows_setting(option, is_on) }
+  claim if fails :unknown(option) { options.has(option) and not @names.has(option) }
+  claim if fails :contradicted(option) {
+    options.has(option) and (old @chosen).get(option) == some(not is_on)
+  }
+
   claim identical(@names, old @names)
   claim if succeeds {
     every option: Text {
@@ -55,6 +61,7 @@ fn Options.set_all(edit self, options: [Text], is_on: Bool) fails OptionError {
 // Fails if the condition depends on an option that wasn't declared.
 pub fn Options.check_known(self, when: Condition) fails OptionError {
   claim succeeds == @knows(when)
+  claim if fails error { @is_fault_of_edit(error, when) }
 
   for option in when.options() {
     if not @names.has(option) { fail :unknown(option) }
@@ -75,6 +82,20 @@ pub spec fn Options.allows(self, on: [Text], off: [Text]) -> Bool {
 
 spec fn Options.allows_setting(self, option: Text, is_on: Bool) -> Bool {
   @names.has(option) and @chosen.get(option) != some(not is_on)
+}
+
+// Whether the error names an option that's really at fault in these choices.
+pub spec fn Options.is_fault_of_choice(self, error: OptionError, on: [Text], off: [Text]) -> Bool {
+  match error {
+    :unknown(option) => (on.has(option) or off.has(option)) and not @names.has(option)
+    :contradicted(option) => (on.has(option) or @chosen.get(option) == true)
+      and (off.has(option) or @chosen.get(option) == false)
+  }
+}
+
+// Whether the error names an undeclared option that the condition depends on.
+pub spec fn Options.is_fault_of_edit(self, error: OptionError, when: Condition) -> Bool {
+  error is :unknown(option) and when.mentions(option) and not @names.has(option)
 }
 
 // An option's setting once these choices are made, or none if it's still open.

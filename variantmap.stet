@@ -42,6 +42,7 @@ pub fn VariantMap.new(option_names: [Text]) -> VariantMap<K, V> {
 pub fn VariantMap.insert(edit self, key: K, take value: V, when: Condition = Condition.always())
     fails OptionError {
   claim succeeds == (old @options).knows(when)
+  claim if fails error { @options.is_fault_of_edit(error, when) }
   claim if succeeds {
     @is_edit_of(old self, key, some(old value), when)
   } else {
@@ -55,6 +56,7 @@ pub fn VariantMap.insert(edit self, key: K, take value: V, when: Condition = Con
 pub fn VariantMap.remove(edit self, key: K, when: Condition = Condition.always())
     fails OptionError {
   claim succeeds == (old @options).knows(when)
+  claim if fails error { @options.is_fault_of_edit(error, when) }
   claim if succeeds { @is_edit_of(old self, key, none, when) } else { identical(self, old self) }
 
   @overwrite(key, none, when)
@@ -62,6 +64,7 @@ pub fn VariantMap.remove(edit self, key: K, when: Condition = Condition.always()
 
 fn VariantMap.overwrite(edit self, key: K, value: V?, when: Condition) fails OptionError {
   claim succeeds == (old @options).knows(when)
+  claim if fails error { @options.is_fault_of_edit(error, when) }
   claim if succeeds { @is_edit_of(old self, key, value, when) } else { identical(self, old self) }
 
   @options.check_known(when)
@@ -96,6 +99,7 @@ pub fn VariantMap.lookup(self, key: K) -> Map<V?, Condition> {
 pub fn VariantMap.choose(self, on: [Text] = [], off: [Text] = []) -> VariantMap<K, V>
     fails OptionError {
   claim succeeds == @options.allows(on, off)
+  claim if fails error { @options.is_fault_of_choice(error, on, off) }
   claim if succeeds { identical(result.options, @options.choose(on, off)) }
   claim if succeeds {
     every key: K, c: Combination { result.at(key, c) == @at(key, result.with_choices(c)) }
@@ -122,6 +126,7 @@ pub fn VariantMap.choose(self, on: [Text] = [], off: [Text] = []) -> VariantMap<
 // combination's ordinary map.
 pub fn VariantMap.to_map(self, on: [Text] = []) -> Map<K, V> fails OptionError {
   claim succeeds == @options.allows(on, [])
+  claim if fails error { @options.is_fault_of_choice(error, on, []) }
   claim if succeeds {
     every key: K {
       result.get(key) == @at(key, SpecMap.of(@options.choose(on, []).chosen))
@@ -140,6 +145,7 @@ pub fn VariantMap.to_map(self, on: [Text] = []) -> Map<K, V> fails OptionError {
 // Returns the key's value when the listed options are on, and all other open ones are off.
 pub fn VariantMap.get(self, key: K, on: [Text] = []) -> V? fails OptionError {
   claim succeeds == @options.allows(on, [])
+  claim if fails error { @options.is_fault_of_choice(error, on, []) }
   claim if succeeds {
     result == @at(key, SpecMap.of(@options.choose(on, []).chosen))
   }
