@@ -39,13 +39,12 @@ fn spells_out(terms: [Term], formula: Formula) -> Bool {
   combinations().all(on => terms.any(term => is_met(term, on)) == formula.is_true(on))
 }
 
-test "the terms spell a condition out, with nothing to spare" (formula: Formula) {
-  terms = formula.condition().terms()
-  expect spells_out(terms, formula)
-
+// Each way to leave out one term, or one option of a term.
+fn abridgments(terms: [Term]) -> List<List<Term>> {
+  var all = List<List<Term>>()
   for at, term in terms {
     others = terms[..at] + terms[at + 1..]
-    expect not spells_out(others, formula)
+    all.push(others)
 
     for dropped in term.on + term.off {
       shorter = Term {
@@ -53,8 +52,78 @@ test "the terms spell a condition out, with nothing to spare" (formula: Formula)
         off: term.off.filter(o => o != dropped),
       }
 
-      expect not spells_out(others + [shorter], formula)
+      all.push(others + [shorter])
     }
+  }
+
+  all
+}
+
+test "the terms spell a condition out, with nothing to spare" (formula: Formula) {
+  terms = formula.condition().terms()
+  expect spells_out(terms, formula)
+  for fewer in abridgments(terms) { expect not spells_out(fewer, formula) }
+}
+
+// Says how a term sets each of twenty options. One that's none is left out.
+data WideTerm { settings: [Bool?; 20] }
+type WideTerms = List<WideTerm> where it.size <= 5
+
+fn WideTerm.set_to(self, setting: Bool) -> List<Text> {
+  var options = List<Text>()
+  for position, actual in @settings {
+    if actual == setting { options.push("option_{position}") }
+  }
+
+  options
+}
+
+fn wide_condition(wide: [WideTerm]) -> Condition {
+  rebuilt(wide.map(term => Term { on: term.set_to(true), off: term.set_to(false) }))
+}
+
+// There are too many combinations to try, so wide terms are rebuilt and compared by `==`, both of
+// which are proved.
+fn rebuilt(terms: [Term]) -> Condition {
+  Condition.any_of(terms.map(term => {
+    on = term.on.map(option => Condition.on(option))
+    Condition.all_of(on + term.off.map(option => Condition.off(option)))
+  }))
+}
+
+test "terms over twenty options are exact, with nothing to spare" (wide: WideTerms) {
+  condition = wide_condition(wide)
+  terms = condition.terms()
+  expect rebuilt(terms) == condition
+  for fewer in abridgments(terms) { expect rebuilt(fewer) != condition }
+  for term in terms {
+    expect Set.of(term.on + term.off).size == term.on.size + term.off.size
+  }
+}
+
+// Reads a printed term whose names need no quotes.
+fn read_term(text: Str) -> Term {
+  var term = Term {}
+  if text == "always" { return term }
+  for word in text.trim_prefix("(").trim_suffix(")").split_text(" and ") {
+    if word.strip_prefix("not ") is some(option) {
+      term.off.push(option)
+    } else {
+      term.on.push(word)
+    }
+  }
+
+  term
+}
+
+test "a condition over twenty options prints as just its terms" (wide: WideTerms) {
+  condition = wide_condition(wide)
+  printed = "{condition}"
+  parts = printed.split_text(" or ").filter(part => part != "never")
+  expect parts.map(part => read_term(part)) == condition.terms()
+  for part in parts {
+    is_grouped = parts.size > 1 and part.contains(" and ")
+    expect part.starts_with("(") == is_grouped and part.ends_with(")") == is_grouped
   }
 }
 

@@ -1,7 +1,7 @@
 // Runs the package at the spec's size, which is twenty options and a million combinations.
 
 import random
-import variantmap { Condition, VariantMap }
+import variantmap { Condition, Term, VariantMap }
 
 const option_count = 20
 const combination_count = 1 << option_count
@@ -60,6 +60,10 @@ fn replayed(edits: [Edit], combination: Int) -> Map<Int, Int> {
   plain
 }
 
+fn is_met(term: Term, on: [Text]) -> Bool {
+  term.on.all(option => on.has(option)) and not term.off.any(option => on.has(option))
+}
+
 fn a_large_catalog() {
   options = option_names(option_count)
   var rng = random.new(1), map = VariantMap<Int, Int>.new(options)
@@ -76,15 +80,24 @@ fn a_large_catalog() {
     confirm(map.to_map(listed(options, combination)) == replayed(edits, combination), "to_map")
   }
 
+  keys = Set.of(map.keys())
+  for key in 0..key_count {
+    confirm(keys.has(key) == map.lookup(key).any((value, _) => value is not none), "keys")
+  }
+
   // One key's answer is tried in every combination.
   key = edits[0].key
   its_edits = edits.filter(change => change.key == key)
   answer = map.lookup(key)
+  spelled_out = answer.map((value, when) => (value, when.terms()))
   for combination in 0..combination_count {
     on = listed(options, combination)
     expected = replayed(its_edits, combination).get(key)
     confirm(answer.has(expected), "a missing value")
     confirm(answer.all((value, when) => when.holds(on) == (value == expected)), "lookup")
+    for (value, terms) in spelled_out {
+      confirm(terms.any(term => is_met(term, on)) == (value == expected), "terms")
+    }
   }
 }
 
@@ -101,6 +114,17 @@ fn the_largest_tree() {
   confirm(answer.get(1) == is_odd and answer.get(none) == is_odd.negated(), "the largest lookup")
   last = map.choose(on: options[..option_count - 1]).lookup(0)
   confirm(last.get(1) == Condition.off(options[option_count - 1]), "the largest choice")
+
+  // Each odd combination needs a term of its own, which sets all twenty options.
+  terms = is_odd.terms()
+  confirm(terms.size == combination_count / 2, "the number of terms")
+  var seen = Set<Int>()
+  for term in terms {
+    bits = term.on.sum(option => 1 << (options.find(option) else fail Mismatch { what: option }))
+    confirm(term.on.size % 2 == 1 and not seen.has(bits), "a term's options that are on")
+    confirm(term.off == listed(options, ~bits), "a term's options that are off")
+    seen.add(bits)
+  }
 }
 
 // The work follows the size of the trees, and not the number of combinations.
@@ -110,6 +134,14 @@ fn a_thousand_options() {
   map.insert(0, 1, Condition.all_of(options.map(option => Condition.on(option))))
   confirm(map.get(0, options) == 1 and map.get(0, options[1..]) is none, "a long condition")
   confirm(map.lookup(0)[none].terms().size == 1000, "a long answer")
+
+  answer = map.lookup(0)
+  confirm(answer[1].terms() == [Term { on: options }], "a long term")
+  confirm("{answer[1]}" == options.join(" and "), "a long term's text")
+  confirm("{answer[none]}" == "not " + options.join(" or not "), "a long answer's text")
+
+  backward = VariantMap<Int, Int>.new(options.reversed()).choose(off: options[..10])
+  confirm(backward.open_options() == options[10..].reversed(), "the order of open options")
 }
 
 fn main() {
