@@ -6,7 +6,7 @@ part proofs/reading
 import ./tree { Combination }
 
 // Whether a formula such as "(a and b) or not c" is true in a combination. `not` binds tightest and
-// `or` loosest, and parentheses only end a word.
+// `or` loosest. It doesn't check the grammar: parentheses and `and` only separate words.
 pub spec fn reads_as_true(formula: [u8], c: Combination) -> Bool {
   reader = Reader {}.after(formula, c)
   reader.earlier_term_is_met or reader.term_is_met

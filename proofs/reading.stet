@@ -60,11 +60,7 @@ proof fn replaces_last_byte(text: [u8], last: u8, part: u8, by: [u8]) {
     == text.replace([part], by) + if last == part { by } else { [last] }
 
   replaces_first_byte(text + [last], part, by)
-  if text.size > 0 {
-    replaces_first_byte(text, part, by)
-    replaces_last_byte(text[1..], last, part, by)
-    prove (text + [last])[1..] == text[1..] + [last]
-  }
+  if text.size > 0 { replaces_last_byte(text[1..], last, part, by) }
 }
 
 spec fn escaped(name: [u8]) -> [u8] { name.replace("\\", "\\\\").replace("\"", "\\\"") }
@@ -74,7 +70,11 @@ proof fn escapes_last_byte(name: [u8], last: u8) {
     == escaped(name) + if last is '\\' | '"' { ['\\', last] } else { [last] }
 
   doubled = name.replace("\\", "\\\\")
+
+  // The first pass doubles a backslash.
   replaces_last_byte(name, last, '\\', "\\\\")
+
+  // So the second pass meets the last byte either once or twice.
   replaces_last_byte(doubled, last, '"', "\\\"")
   replaces_last_byte(doubled + [last], last, '"', "\\\"")
 }
@@ -88,6 +88,8 @@ proof fn undoes_escapes(reader: Reader, name: [u8], c: Combination) {
     prove name == start + [last]
     undoes_escapes(reader, start, c)
     escapes_last_byte(start, last)
+
+    // The last byte is read either by itself or after a backslash.
     reads_in_turn(reader, escaped(start), [last], c)
     reads_in_turn(reader, escaped(start), ['\\', last], c)
   }
@@ -124,6 +126,8 @@ proof fn reads_around(reader: Reader, first: [u8], word: [u8], second: [u8], c: 
 
   collects_a_word(reader.after(first, c), word, c)
   a_gap_ends_a_word(reader, first, ' ', word, c)
+
+  // The second space ends the word in the middle.
   a_gap_ends_a_word(reader, first + [' '] + word, ' ', second, c)
 }
 
@@ -135,7 +139,6 @@ pub proof fn not_denies_a_name(name: [u8], c: Combination, setting: Bool) {
     Reader { earlier_term_is_met, term_is_met }.after("not ".bytes + name, c)
       == Reader { earlier_term_is_met, term_is_met, follows_not: true }.after(name, c)
   } by {
-    collects_a_word(Reader { earlier_term_is_met, term_is_met }, "not", c)
     a_gap_ends_a_word(Reader { earlier_term_is_met, term_is_met }, "not", ' ', name, c)
   }
 }
