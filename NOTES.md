@@ -13,6 +13,7 @@
 5. An option that makes no difference to a key never appears in its answer.
 6. Fixing options changes no value in the combinations that are left, and fixing them all gives that combination's ordinary map.
 7. A call that's refused changes nothing.
+8. `holds`, `terms` and the printed formula each say exactly where a condition holds.
 
 ## Other rules
 - A printed condition puts an option's name in double quotes unless it's one word of ASCII letters, digits, `_` and `-`, and isn't `and`, `or`, `not`, `always` or `never`.

@@ -39,7 +39,7 @@ demo/main.stet is a longer example.
 | `to_map(on)` | Returns the ordinary Map in which those options are on, and all other open ones are off. |
 | `get(key, on)` | Returns one value of that Map, without building it. |
 | `keys()` | Lists the keys that are present in at least one combination. |
-| `open_options()` | Lists the options that haven't been chosen. |
+| `open_options()` | Lists the options that haven't been chosen, in the order that they were declared. |
 
 A call fails with `:unknown(option)` if it depends on an option that the map wasn't made with, and with `:contradicted(option)` if it would choose an option to be both on and off. Either way nothing changes. Two maps are `==` if they have the same options, the same choices and the same entries in every combination.
 
@@ -54,7 +54,7 @@ Keys and values can be of any owned type that can be copied and be a Map's key. 
 | `Condition.all_of(list)`, `Condition.any_of(list)` | Combines any number of them. |
 | `holds(on)` | Says whether it holds when just those options are on. |
 | `options()` | Lists the options that make a difference to it. |
-| `terms()` | Lists the ways to meet it, each as a `Term { on, off }`. It prints as these, too. |
+| `terms()` | Lists the ways to meet it, each as a `Term { on, off }`. They may overlap, but have nothing to spare. It prints as these, too. |
 
 Conditions are `==` if they mean the same, however they were built.
 
@@ -64,14 +64,28 @@ Each key keeps a decision tree that tests options in the order of their names, a
 A tree can double with each option that matters to its key. If all twenty matter everywhere, it has a million leaves, and an edit or a lookup takes about a third of a second. If those leaves all differ, a lookup takes about 3 seconds and up to 2 GB. Nothing limits this, so a key that's tangled up with many more options can use up your memory.
 
 ## What's proved
+Of a map:
 - An edit changes its key in just the combinations that meet its condition, and changes no other key.
 - Choosing options and then making an edit gives the same map as making the edit and then choosing.
 - A lookup's conditions never overlap, and together cover every combination, including absence. Each holds exactly where the key has that value, and each value does occur.
-- If a lookup's condition depends on an option, there's a combination in which switching that option alone changes the key's value.
-- `choose` changes no value in the combinations that are left, and no key depends on a chosen option afterward. `to_map` and `get` give their combination's values.
-- A call is refused only for an unknown or contradicted option, and a refused edit changes nothing.
-- The ways to build a condition mean what the table says, `holds` and `options` answer truly, and conditions are `==` just when they mean the same.
+- Asking each of a lookup's conditions whether it `holds` picks out the value that `get` gives for those options, and no other.
+- If a lookup's condition depends on an option, or one of its terms names it, there's a combination in which switching that option alone changes the key's value.
+- `choose` changes no value in the combinations that are left, and no lookup depends on a chosen option afterward. `to_map` and `get` give their combination's values.
+- `keys` lists just the keys that are present somewhere, and `open_options` just the options that haven't been chosen, each once.
+- Maps are `==` just when they have the same options, the same choices and the same entries in every combination.
+- A call is refused just when an option is unknown or contradicted, and the error names one that is. A refused edit changes nothing.
 
-The laws are in proved.stet, and the rest are claims on the functions. The proofs are checked for maps whose values are Ints, with Text keys, or Int keys for `new`, `get` and `to_map`. They cover calls that return, so they don't rule out running out of memory or stack.
+Of a condition, with any number of options:
+- The ways to build one mean what the table says, and conditions are `==` just when they mean the same.
+- `holds` answers truly for any list of names. `options` lists just those that make a difference, each once and in order of name.
+- It holds exactly where one of its `terms` is met. Listing them always ends, and doesn't panic unless it runs out of memory or stack.
+- Its printed formula is true exactly where it holds, whatever its options are called, so different conditions never print alike. reading.stet defines how a formula is read.
 
-`terms`, the printing of conditions, `keys` and `open_options` are only tested, as is the rule that maps which differ aren't `==`. The tests compare the package with a plain model that replays the edits in every combination, and test/full_size.stet does so with twenty options.
+The laws are in proved.stet, and the rest are claims on the functions. A map's proofs are checked for Int values, with Text keys for the laws, and Text or Int keys for each call. They cover calls that return, so they don't rule out running out of memory or stack.
+
+## What's only tested
+- That `terms` has nothing to spare: no term, and no option in a term, could be left out.
+- That a printed formula is just those terms, and so names no needless option, and where it puts its parentheses, quotes and `and`s.
+- That `open_options` keeps the order in which the options were declared, and the wording of errors.
+
+The tests compare the package with a plain model that replays the edits in every combination of four options, and try terms and printing on generated conditions over twenty. test/full_size.stet runs a large catalog and the largest tree with twenty options, and one condition with a thousand.
