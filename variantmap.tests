@@ -1,3 +1,4 @@
+import sim
 import ./model { Choices, Edit, Part, built, combinations, edited, options_that_matter, replayed }
 
 fn car() -> VariantMap<Text, Text> {
@@ -206,4 +207,14 @@ test "an unknown option that makes no difference to a condition is accepted" {
   var parts = car()
   parts.insert("wing", "carbon", Condition.on("x").or(Condition.off("x")))
   expect parts.get("wing") == "carbon"
+}
+
+test "a large value isn't copied for each way to meet its condition" {
+  options = List.filled_by(20, n => "option_{n.zero_pad(2)}")
+  pairs =
+    List.filled_by(10, n => Condition.on(options[2 * n]).and(Condition.on(options[2 * n + 1])))
+  has_a_pair = Condition.any_of(pairs)
+  var parts = VariantMap<Text, Text>.new(options)
+  manual = "x".repeat(100_000)
+  expect sim.bytes_allocated(() => parts.insert("manual", manual, has_a_pair)) < 20 * manual.size
 }
