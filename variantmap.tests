@@ -1,5 +1,7 @@
 import sim
-import ./model { Choices, Edit, Part, built, combinations, edited, options_that_matter, replayed }
+import ./model {
+  Choices, Edit, Part, built, combinations, edited, names, options_that_matter, replayed,
+}
 
 fn car() -> VariantMap<Text, Text> {
   var parts = VariantMap<Text, Text>.new(["sport", "sunroof", "towbar"])
@@ -217,4 +219,33 @@ test "a large value isn't copied for each way to meet its condition" {
   var parts = VariantMap<Text, Text>.new(options)
   manual = "x".repeat(100_000)
   expect sim.bytes_allocated(() => parts.insert("manual", manual, has_a_pair)) < 20 * manual.size
+}
+
+// This dwarfs any tree over four options, so the memory that a call takes counts its copies.
+const large_size = 100_000
+
+fn copies_made_by<E>(call: fn() fails E) -> Int { sim.bytes_allocated(call) / large_size }
+
+test "a call only copies the values that it's given or returns" (
+  edits: List<Edit>,
+  choices: Choices,
+  part: Part,
+) {
+  var map = VariantMap<Part, Text>.new(names())
+  for change in edits {
+    when = change.when.condition()
+    if change.finish is some(finish) {
+      value = "x".repeat(large_size - finish.name.size) + finish.name
+      expect copies_made_by(() => map.insert(change.part, value, when)) <= 1
+    } else {
+      expect copies_made_by(() => map.remove(change.part, when)) == 0
+    }
+  }
+
+  on = choices.set_to(true)
+  value_count = map.lookup(part).count((value, _) => value is not none)
+  expect copies_made_by(() => { _ = map.choose(on, choices.set_to(false)) }) == 0
+  expect copies_made_by(() => { _ = map.lookup(part) }) <= value_count
+  expect copies_made_by(() => { _ = map.get(part, on) }) <= 1
+  expect copies_made_by(() => { _ = map.to_map(on) }) <= map.to_map(on).size
 }
