@@ -15,7 +15,9 @@ pub type OptionError = options.OptionError
 // in every combination.
 pub type VariantMap<K: Key + Copy + Owned, V: Key + Copy + Owned> {
   internal readonly options: Options,
-  trees: Map<K, Tree<V?>>,
+
+  // A value is Frozen because one insert may put it in a great many leaves.
+  trees: Map<K, Tree<Frozen<V>?>>,
 }
   // A key that's absent from every combination isn't stored.
   claim every _, tree in @trees { tree is not :leaf(none) }
@@ -49,7 +51,7 @@ pub fn VariantMap.insert(edit self, key: K, take value: V, when: Condition = Con
     identical(self, old self)
   }
 
-  @overwrite(key, some(value), when)
+  @overwrite(key, some(Frozen.of(value)), when)
 }
 
 // Makes the key absent wherever the condition holds.
@@ -62,10 +64,14 @@ pub fn VariantMap.remove(edit self, key: K, when: Condition = Condition.always()
   @overwrite(key, none, when)
 }
 
-fn VariantMap.overwrite(edit self, key: K, value: V?, when: Condition) fails OptionError {
+fn VariantMap.overwrite(edit self, key: K, value: Frozen<V>?, when: Condition) fails OptionError {
   claim succeeds == (old @options).knows(when)
   claim if fails error { @options.is_fault_of_edit(error, when) }
-  claim if succeeds { @is_edit_of(old self, key, value, when) } else { identical(self, old self) }
+  claim if succeeds {
+    @is_edit_of(old self, key, thawed(value), when)
+  } else {
+    identical(self, old self)
+  }
 
   @options.check_known(when)
 
@@ -91,7 +97,10 @@ pub fn VariantMap.lookup(self, key: K) -> Map<V?, Condition> {
     }
   }
 
-  condition.by_value(@tree_of(key))
+  var answer = Map<V?, Condition>()
+  for value, when in condition.by_value(@tree_of(key)) { answer.put(thawed(value), when) }
+
+  answer
 }
 
 // Returns the smaller map in which these options are fixed. It remembers the choices, and applies
@@ -106,12 +115,12 @@ pub fn VariantMap.choose(self, on: [Text] = [], off: [Text] = []) -> VariantMap<
   }
 
   narrowed = @options.choose(on, off)
-  var trees = Map<K, Tree<V?>>()
+  var trees = Map<K, Tree<Frozen<V>?>>()
   for key, tree in @trees {
     invariant every done, _ in trees { @trees.has(done) and not _rest.has(done) }
     invariant every done, original in @trees {
       _rest.has(done) or every c: Combination {
-        value_in(trees, done, c) == original.at(c.union(SpecMap.of(narrowed.chosen)))
+        value_in(trees, done, c) == thawed(original.at(c.union(SpecMap.of(narrowed.chosen))))
       }
     }
 
@@ -136,7 +145,7 @@ pub fn VariantMap.to_map(self, on: [Text] = []) -> Map<K, V> fails OptionError {
   chosen = @options.choose(on, []).chosen
   var plain = Map<K, V>()
   for key, tree in @trees {
-    if tree.get(chosen) is some(value) { plain[key] = value }
+    if tree.get(chosen) is some(stored) { plain[key] = stored.value }
   }
 
   plain
@@ -150,7 +159,7 @@ pub fn VariantMap.get(self, key: K, on: [Text] = []) -> V? fails OptionError {
     result == @at(key, SpecMap.of(@options.choose(on, []).chosen))
   }
 
-  @tree_of(key).get(@options.choose(on, []).chosen)
+  thawed(@tree_of(key).get(@options.choose(on, []).chosen))
 }
 
 // Returns each key that's present in at least one combination, in no particular order.
@@ -177,7 +186,11 @@ pub fn VariantMap.open_options(self) -> List<Text> {
   @options.open()
 }
 
-fn VariantMap.tree_of(self, key: K) -> Tree<V?> { @trees.get(key) else :leaf(none) }
+fn VariantMap.tree_of(self, key: K) -> Tree<Frozen<V>?> { @trees.get(key) else :leaf(none) }
+
+fn thawed<V: Copy + Owned>(stored: Frozen<V>?) -> V? {
+  if stored is some(frozen) { some(frozen.value) } else { none }
+}
 
 // The claims above are written in terms of these definitions, which are never compiled.
 
@@ -185,11 +198,11 @@ fn VariantMap.tree_of(self, key: K) -> Tree<V?> { @trees.get(key) else :leaf(non
 pub spec fn VariantMap.at(self, key: K, c: Combination) -> V? { value_in(@trees, key, c) }
 
 spec fn value_in<K: Key + Copy + Owned, V: Key + Copy + Owned>(
-  trees: Map<K, Tree<V?>>,
+  trees: Map<K, Tree<Frozen<V>?>>,
   key: K,
   c: Combination,
 ) -> V? {
-  if trees.get(key) is some(tree) { tree.at(c) } else { none }
+  if trees.get(key) is some(tree) { thawed(tree.at(c)) } else { none }
 }
 
 // The combination with each option that this map has fixed set as it was chosen.
