@@ -78,10 +78,12 @@ Of a map:
 Of a condition, with any number of options:
 - The ways to build one mean what the table says, and conditions are `==` just when they mean the same.
 - `holds` answers truly for any list of names. `options` lists just those that make a difference, each once and in order of name.
-- It holds exactly where one of its `terms` is met. Listing them always ends, and doesn't panic unless it runs out of memory or stack.
+- It holds exactly where one of its `terms` is met.
 - Its printed formula is true exactly where it holds, whatever its options are called, so different conditions never print alike. reading.stet defines how a formula is read.
 
-The laws are in proved.stet, and the rest are claims on the functions. A map's proofs are checked for Int values, with Text keys for the laws, and Text or Int keys for each call. They cover calls that return, so they don't rule out running out of memory or stack.
+Of both, every call in the tables ends, and doesn't panic unless it runs out of memory or stack. Nothing is proved about how long it takes.
+
+The laws are in proved.stet, and the rest are claims on the functions. A map's proofs are checked for Int values, with Text keys for the laws, and Text or Int keys for each call.
 
 ## What's only tested
 - That `terms` has nothing to spare: no term, and no option in a term, could be left out.

@@ -157,3 +157,30 @@ pub fn choosing_and_editing_commute(
   proof equal_when_they_agree(chosen_first, edited_first)
   chosen_first == edited_first
 }
+
+// The other claims say nothing of a call that panics or never ends. This makes every call that a
+// user can, so add any new one here.
+pub fn every_call_comes_back(
+  map: Parts,
+  on: [Text],
+  off: [Text],
+  key: Text,
+  value: Int?,
+  a: Condition,
+  b: Condition,
+  conditions: [Condition],
+) {
+  claim terminates
+  claim never panics except ["deep recursion", "deep values"]
+
+  _ = (Parts.new(on), map.lookup(key), map.keys(), map.open_options())
+  _ = edited(map, key, value, a) catch _ {}
+  _ = map.choose(on, off) catch _ {}
+  _ = map.to_map(on) catch _ {}
+  _ = map.get(key, on) catch _ {}
+
+  _ = (Condition.always(), Condition.impossible(), Condition.on(key), Condition.off(key))
+  _ = (a.and(b), a.or(b), a.unless(b), a.negated())
+  _ = (Condition.all_of(conditions), Condition.any_of(conditions))
+  _ = (a.holds(on), a.options(), a.terms(), a.text())
+}
