@@ -129,6 +129,9 @@ pub proof fn options_in_terms_make_a_difference(map: Parts, key: Text, value: In
 
 // Inserts the value, or removes the key if there's none.
 fn edited(take map: Parts, key: Text, value: Int?, when: Condition) -> Parts {
+  claim succeeds == (old map).options.knows(when)
+  claim if succeeds { result.is_edit_of(old map, key, value, when) }
+
   if value is some(number) { map.insert(key, number, when) } else { map.remove(key, when) }
   map
 }
