@@ -149,6 +149,19 @@ test "a name that could be misread is quoted" {
   expect "{Condition.on(`19" \ 20"`)}" == `"19\" \\ 20\""`
 }
 
+test "a name is quoted if it has any character but a letter, a digit, _ or -" {
+  plain = "abcdefghijklmnopqrstuvwxyzABCDEFGHIJKLMNOPQRSTUVWXYZ0123456789_-"
+  character = "{Char(u8(each(0..=255)))}"
+  for name in [character, "a{character}b"] {
+    printed = "{Condition.on(name)}"
+    if plain.contains(character) {
+      expect printed == name
+    } else {
+      expect printed.starts_with(`"`) and printed.ends_with(`"`)
+    }
+  }
+}
+
 test "a condition's options are those that can change whether it holds" (formula: Formula) {
   expect formula.condition().options() == options_that_matter(on => formula.is_true(on))
 }
