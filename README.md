@@ -43,7 +43,7 @@ demo/main.stet is a longer example.
 
 A call fails with `:unknown(option)` if it depends on an option that the map wasn't made with, and with `:contradicted(option)` if it would choose an option to be both on and off. Either way nothing changes. Two maps are `==` if they have the same options, the same choices and the same entries in every combination.
 
-Keys and values can be of any owned type that can be copied and be a Map's key. That leaves out floats, so keep a price as a Decimal.
+Keys and values can be of any owned type that can be copied and be a Map's key. That leaves out Maps, Sets and floats, so keep a price as a Decimal.
 
 ## Conditions
 | Call | What it does |
@@ -52,16 +52,20 @@ Keys and values can be of any owned type that can be copied and be a Map's key. 
 | `Condition.always()`, `Condition.impossible()` | Holds everywhere, or nowhere. |
 | `a.and(b)`, `a.or(b)`, `a.unless(b)`, `a.negated()` | Combines conditions. |
 | `Condition.all_of(list)`, `Condition.any_of(list)` | Combines any number of them. |
-| `holds(on)` | Says whether it holds when just those options are on. |
+| `holds(on)` | Says whether it holds when just those options are on. It can't tell that a name is misspelled or contradicts a choice, so use the map's `get` for outside input. |
 | `options()` | Lists the options that make a difference to it. |
 | `terms()` | Lists the ways to meet it, each as a `Term { on, off }`. They may overlap, but have nothing to spare. It prints as these, too. |
 
 Conditions are `==` if they mean the same, however they were built.
 
 ## Size and speed
-Each key keeps a decision tree that tests options in the order of their names, and only where they make a difference. The cost follows the size of those trees, and not the number of combinations. With twenty options and 20,000 keys of five edits each, we measured about 2 µs for an edit and 10 µs for a lookup.
+Each key keeps a decision tree that tests options in the order of their names, and only where they make a difference. The cost of an edit or a lookup follows the size of those trees, and not the number of combinations. With twenty options and 20,000 keys of five edits each, we measured 2 to 3 µs for an edit and 10 to 30 µs for a lookup. An inserted value is stored once, and shared by its leaves and by smaller maps.
 
-A tree can double with each option that matters to its key. If all twenty matter everywhere, it has a million leaves, and an edit or a lookup takes about a third of a second. If those leaves all differ, a lookup takes about 3 seconds and up to 2 GB. Nothing limits this, so a key that's tangled up with many more options can use up your memory.
+A tree can double with each option that matters to its key. If all twenty matter everywhere, it has a million leaves and takes about 100 MB, and an edit or a lookup takes about a third of a second. If those leaves all differ, a lookup takes about 3 seconds and up to 2 GB. Nothing limits this, so many such keys, or one with more options, can use up your memory.
+
+**Name an option so that it sorts before those that it overrides.** Say that twenty inserts each give one key a new value under one option. If each option sorts before the one it overrides, the tree has 21 leaves. If each sorts after it, the tree has a million.
+
+`terms` and printing can cost far more than the tree. With twenty options, a condition can have half a million terms, which take seconds to list. With more, even a small tree can be slow: one over sixty options took 9 seconds and 800 MB for 61 terms. `holds` and `options` don't have this cost.
 
 ## What's proved
 Of a map:
@@ -89,5 +93,6 @@ The laws are in proved.stet, and the rest are claims on the functions. A map's p
 - That `terms` has nothing to spare: no term, and no option in a term, could be left out.
 - That a printed formula is just those terms, and so names no needless option, and where it puts its parentheses, quotes and `and`s.
 - That `open_options` keeps the order in which the options were declared, and the wording of errors.
+- That a call only copies the values that it's given or returns.
 
 The tests compare the package with a plain model that replays the edits in every combination of four options, and try terms and printing on generated conditions over twenty. test/full_size.stet runs a large catalog and the largest tree with twenty options, and one condition with a thousand.
