@@ -1,0 +1,153 @@
+// Catalogs in which a key depends on all twenty options, but the same few cases keep coming up.
+// Each has to take under 3 seconds and 200 MB.
+
+import unix { Process }
+import variantmap { Condition, Term, VariantMap }
+
+const key_count = 200
+const max_micros = 3_000_000
+const max_bytes = 200_000_000
+const options: List<Text> = List.filled_by(20, n => "o{(n + 1).zero_pad(2)}")
+
+type Parts = VariantMap<Int, Text>
+
+data Mismatch { what: Text }
+
+fn confirm(is_right: Bool, what: Str) {
+  if not is_right { fail Mismatch { what } }
+}
+
+// Returns the processor time so far, which a busy machine hardly changes, and checks the memory.
+fn micros_used() -> Int {
+  :ok(user, system, peak) = Process.resource_usage() else fail Mismatch { what: "no usage" }
+  confirm(peak < max_bytes, "it took {peak / 1_000_000} MB")
+  user + system
+}
+
+// Makes the same edits to each key, and stops as soon as that takes too much memory.
+fn filled<E>(take parts: Parts, fill: fn(edit Parts, Int) fails E) -> Parts {
+  for key in 0..key_count {
+    fill(edit parts, key)
+    _ = micros_used()
+  }
+
+  parts
+}
+
+fn painted(take parts: Parts, colours: [Text]) -> Parts {
+  filled(parts, (edit map, key) => {
+    for colour in colours {
+      map.insert(key, colour.replace("o", "v"), Condition.on(colour))
+    }
+  })
+}
+
+fn all_off(names: [Text]) -> Condition { Condition.all_of(names.map(name => Condition.off(name))) }
+
+fn colours_in_alphabetical_order() {
+  var parts = painted(Parts.new(options), options)
+  for key in 0..key_count {
+    answer = parts.lookup(key)
+    confirm(answer.size == 21 and answer[none] == all_off(options), "the entries")
+    confirm("{answer["v20"]}" == "o20" and "{answer["v19"]}" == "o19 and not o20", "the last two")
+    confirm("{answer["v18"]}" == "o18 and not o19 and not o20", "v18")
+    confirm(parts.get(key, ["o03", "o17"]) == "v17", "the later colour")
+
+    parts.insert(key, "grey")
+    grey = parts.lookup(key)
+    confirm(grey.size == 1 and "{grey["grey"]}" == "always", "grey")
+  }
+}
+
+fn colours_in_the_opposite_order() {
+  parts = painted(Parts.new(options), options.reversed())
+  for key in 0..key_count {
+    answer = parts.lookup(key)
+    confirm(answer.size == 21, "the entries")
+    confirm("{answer["v01"]}" == "o01" and "{answer["v02"]}" == "o02 and not o01", "the last two")
+    confirm(parts.get(key, ["o03", "o17"]) == "v03", "the later colour")
+  }
+}
+
+fn a_chosen_colour() {
+  parts = painted(Parts.new(options), options).choose(on: ["o10"])
+  for key in 0..key_count {
+    answer = parts.lookup(key)
+    confirm(answer.size == 11 and answer["v10"] == all_off(options[10..]), "the entries")
+    for n in 10..=20 { confirm(answer.has("v{n}"), "v{n}") }
+  }
+
+  confirm(parts == painted(Parts.new(options).choose(on: ["o10"]), options), "choosing first")
+}
+
+fn inserts_and_removals_in_turn() {
+  parts = filled(Parts.new(options), (edit map, key) => {
+    for at in 0..options.size by 2 {
+      map.insert(key, "bracket", Condition.on(options[at]))
+      map.remove(key, Condition.on(options[at + 1]))
+    }
+  })
+
+  for key in 0..key_count {
+    answer = parts.lookup(key)
+    (present, absent) = (answer["bracket"].terms(), answer[none].terms())
+    confirm(answer.size == 2, "the entries")
+    confirm(present.size == 10 and present.has(Term { on: ["o19"], off: ["o20"] }), "bracket")
+    confirm(absent.size == 11 and absent.has(Term { on: ["o20"] }), "absence")
+    confirm(parts.get(key, ["o02", "o07"]) == "bracket", "a later insert")
+    confirm(parts.get(key, ["o07", "o08"]) is none, "a later removal")
+  }
+}
+
+fn at_least_ten_options() {
+  var at_least = [Condition.always()] + List.filled(10, Condition.impossible())
+  for option in options {
+    for k in reverse 1..11 {
+      at_least[k] = at_least[k].or(Condition.on(option).and(at_least[k - 1]))
+    }
+  }
+
+  parts = filled(Parts.new(options), (edit map, key) => {
+    map.insert(key, "standard")
+    map.insert(key, "heavy", at_least[10])
+  })
+
+  for key in 0..key_count {
+    answer = parts.lookup(key)
+    confirm(answer.size == 2 and answer["heavy"] == at_least[10], "the entries")
+    confirm(parts.get(key, options[..9]) == "standard", "nine options")
+    confirm(parts.get(key, options[10..]) == "heavy", "ten options")
+  }
+}
+
+fn a_value_for_each_combination() {
+  var numbers = VariantMap<Int, Int>.new(options)
+  for number in 0..1 << 14 {
+    settings = List.filled_by(14, at => {
+      if ((number >> at) & 1) == 1 { Condition.on(options[at]) } else { Condition.off(options[at]) }
+    })
+
+    numbers.insert(0, number, Condition.all_of(settings))
+  }
+
+  answer = numbers.lookup(0)
+  confirm(answer.size == 1 << 14 and not answer.has(none), "the entries")
+  confirm(numbers.get(0, ["o01", "o03"]) == 5, "one combination")
+}
+
+fn timed<E>(name: Str, run: fn() fails E) {
+  start = micros_used()
+  run()
+  micros = micros_used() - start
+  Console.print("{name}: {micros / 1000} ms")
+  confirm(micros < max_micros, "{name} took too long")
+}
+
+fn main() {
+  timed("colours in alphabetical order", colours_in_alphabetical_order)
+  timed("colours in the opposite order", colours_in_the_opposite_order)
+  timed("a chosen colour", a_chosen_colour)
+  timed("inserts and removals in turn", inserts_and_removals_in_turn)
+  timed("at least ten options", at_least_ten_options)
+  timed("a value for each combination", a_value_for_each_combination)
+}
