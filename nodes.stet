@@ -76,3 +76,25 @@ pub spec fn Node.tree(self, trees: [Tree<T>]) -> Tree<T> {
     :fork(fork) => branch(fork.option.value, trees[fork.off], trees[fork.on])
   }
 }
+
+pub spec fn Nodes.tests(self, option: Text) -> Bool {
+  any node in @list { node is :fork(fork) and fork.option.value == option }
+}
+
+pub proof fn has_each_test<T: Key + Copy + Owned>(all: Nodes<T>, id: Id, option: Text) {
+  require id < all.list.size
+  decreases id
+  claim if all.trees()[id].mentions(option) { all.tests(option) }
+
+  if all.list[id] is :fork(fork) {
+    has_each_test(all, fork.off, option)
+    has_each_test(all, fork.on, option)
+  }
+}
+
+pub proof fn equal_when_trees_are<T: Key + Copy + Owned>(a: Nodes<T>, b: Nodes<T>) {
+  require a.trees() == b.trees()
+  claim a == b
+
+  prove every id in 0..a.list.size { a.list[id] == b.list[id] }
+}

@@ -1,0 +1,95 @@
+// A decision tree as it's stored, with one node for each different branch.
+
+part copier
+
+import ./nodes { Fork, Id, Node, Nodes }
+import ./tree { Tree, branch }
+
+// The nodes are always laid out in the same order, so `==` and a hash go by what a diagram means.
+pub type Diagram<T: Key + Copy + Owned> { pub readonly nodes: Frozen<Nodes<T>> }
+  claim not @nodes.list.is_empty()
+  claim @nodes.trees() == laid_out([], @nodes.trees()[@nodes.list.size - 1])
+
+Diagram is Equal
+
+pub fn Diagram.leaf(value: T) -> Diagram<T> {
+  claim result.tree() == :leaf(value)
+
+  var only = Nodes<T>.with_room_for(1)
+  _ = only.push(:leaf(value))
+  Diagram { nodes: Frozen.of(only) }
+}
+
+// Returns the diagram that's `on` where the option is on, and `off` elsewhere.
+pub fn Diagram.test(option: Str, off: T, on: T) -> Diagram<T> {
+  proved require off != on
+  claim result.tree() == branch<T>(option, :leaf(off), :leaf(on))
+
+  var all = Nodes<T>.with_room_for(3)
+  _ = all.push(:leaf(off))
+  _ = all.push(:leaf(on))
+  _ = all.push(:fork(Fork { option: Frozen.of(Text(option)), off: 0, on: 1 }))
+  Diagram { nodes: Frozen.of(all) }
+}
+
+// Returns one of the listed trees, without the nodes that it doesn't use.
+pub fn Diagram.of(source: Nodes<T>, root: Id) -> Diagram<T> {
+  proved require root < source.list.size
+  claim result.tree() == source.trees()[root]
+
+  if source.list[root] is :leaf(value) { return Diagram.leaf(value) }
+  var copier = Copier.new(source)
+  copier.diagram(source, root)
+}
+
+pub fn Diagram.root(self) -> Id { @nodes.list.size - 1 }
+
+// The node for the whole tree.
+pub fn Diagram.top(self) -> read Node<T> { @nodes.list[@root()] }
+
+pub fn Diagram.get(self, choices: Map<Text, Bool>) -> T {
+  claim result == @tree().at(SpecMap.of(choices))
+
+  @nodes.get(@root(), choices)
+}
+
+// The tree that the diagram stands for, for claims.
+pub spec fn Diagram.tree(self) -> Tree<T> { @nodes.trees()[@nodes.list.size - 1] }
+
+// Adds each part of the tree that isn't listed yet: its off side, its on side, and then itself.
+spec fn laid_out<T: Key + Copy + Owned>(listed: [Tree<T>], whole: Tree<T>) -> [Tree<T>] {
+  claim every part in result {
+    listed.has(part) or every option: Text {
+      if whole.starts_after(option) { part.starts_after(option) }
+    }
+  }
+
+  claim every part in result {
+    listed.has(part) or every option: Text {
+      if part.mentions(option) { whole.mentions(option) }
+    }
+  }
+
+  if listed.has(whole) { return listed }
+  :split(split) = whole else return listed + [whole]
+  laid_out(laid_out(listed, split.off), split.on) + [whole]
+}
+
+pub proof fn equal_when_trees_are<T: Key + Copy + Owned>(a: Diagram<T>, b: Diagram<T>) {
+  claim (a == b) == (a.tree() == b.tree())
+
+  if a.tree() == b.tree() { nodes.equal_when_trees_are(a.nodes.value, b.nodes.value) }
+}
+
+// A diagram has no spare nodes, so its options can be read off the list.
+pub proof fn mentions_its_forks<T: Key + Copy + Owned>(diagram: Diagram<T>) {
+  claim every node in diagram.nodes.list {
+    if node is :fork(fork) { diagram.tree().mentions(fork.option.value) }
+  }
+
+  claim every option: Text {
+    if diagram.tree().mentions(option) { diagram.nodes.tests(option) }
+  } by {
+    nodes.has_each_test(diagram.nodes.value, diagram.root(), option)
+  }
+}
