@@ -57,7 +57,7 @@ pub fn Condition.or(self, other: Condition) -> Condition {
   claim every c: Combination { result.at(c) == (@at(c) or other.at(c)) }
   claim result.keeps_to(self, other)
 
-  Condition { tree: @tree.overwritten(other.tree, true) }
+  Condition { tree: @tree.overwritten(other.tree, true, true) }
 }
 
 // Holds where this condition does and the other doesn't.
@@ -65,7 +65,7 @@ pub fn Condition.unless(self, other: Condition) -> Condition {
   claim every c: Combination { result.at(c) == (@at(c) and not other.at(c)) }
   claim result.keeps_to(self, other)
 
-  Condition { tree: @tree.overwritten(other.tree, false) }
+  Condition { tree: @tree.overwritten(other.tree, true, false) }
 }
 
 // Holds where each of the conditions does, and so always if there are none.

@@ -38,6 +38,7 @@ fn Copier.visit(edit self, source: Nodes<T>, id: Id) {
 
   if @order.get(@places[id]) == id { return }
   if source.list[id] is :fork(fork) {
+    // allow(deep-input): it goes one level deeper for each option that the tree depends on.
     @visit(source, fork.off)
     @visit(source, fork.on)
   }

@@ -25,6 +25,15 @@ pub fn Nodes.with_room_for(count: Size) -> Nodes<T> {
   Nodes { list }
 }
 
+pub fn Nodes.copy_with_room(self, more: Size) -> Nodes<T> {
+  claim result == self
+
+  var list = List<Node<T>>()
+  list.reserve(@list.size + more)
+  list.extend(@list)
+  Nodes { list }
+}
+
 // Adds a tree that isn't listed yet.
 pub fn Nodes.push(edit self, take node: Node<T>) -> Id {
   proved require node.fits(@trees(), @list.size) and not @trees().has(node.tree(@trees()))

@@ -36,10 +36,10 @@ pub fn Tree.get(self, choices: Map<Text, Bool>) -> T {
   }
 }
 
-// Returns a tree that has `value` wherever `mask` is true, and is like this one elsewhere.
-pub fn Tree.overwritten(self, mask: Tree<Bool>, value: T) -> Tree<T> {
+// Returns a tree that has `value` wherever `mask` is `marked`, and is like this one elsewhere.
+pub fn Tree.overwritten(self, mask: Tree<Bool>, marked: Bool, value: T) -> Tree<T> {
   claim every c: Combination {
-    result.at(c) == if mask.at(c) { value } else { @at(c) }
+    result.at(c) == if mask.at(c) == marked { value } else { @at(c) }
   }
 
   claim every option: Text {
@@ -50,16 +50,16 @@ pub fn Tree.overwritten(self, mask: Tree<Bool>, value: T) -> Tree<T> {
     if result.mentions(option) { @mentions(option) or mask.mentions(option) }
   }
 
-  :split(test) = mask else return if mask is :leaf(true) { :leaf(value) } else { self }
+  :split(test) = mask else return if mask == :leaf(marked) { :leaf(value) } else { self }
   match self {
     :leaf(present) if present == value => self
     :split(split) if split.option < test.option =>
-      branch(split.option, split.off.overwritten(mask, value), split.on.overwritten(mask, value))
+      branch(split.option, split.off.overwritten(mask, marked, value), split.on.overwritten(mask, marked, value))
     :split(split) if split.option == test.option => {
-      off = split.off.overwritten(test.off, value)
-      branch(split.option, off, split.on.overwritten(test.on, value))
+      off = split.off.overwritten(test.off, marked, value)
+      branch(split.option, off, split.on.overwritten(test.on, marked, value))
     }
-    else => branch(test.option, @overwritten(test.off, value), @overwritten(test.on, value))
+    else => branch(test.option, @overwritten(test.off, marked, value), @overwritten(test.on, marked, value))
   }
 }
 

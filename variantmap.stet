@@ -78,7 +78,7 @@ fn VariantMap.overwrite(edit self, key: K, value: Frozen<V>?, when: Condition) f
   // The condition is read in the light of earlier choices, so that it makes no difference whether
   // an edit comes before a choice or after it.
   mask = when.tree.restricted(@options.chosen)
-  tree = @tree_of(key).overwritten(mask, value)
+  tree = @tree_of(key).overwritten(mask, true, value)
   if tree is :leaf(none) { @trees.swap_remove(key) } else { @trees[key] = tree }
 }
 

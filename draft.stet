@@ -1,0 +1,169 @@
+// Edits a diagram. Laying one out takes time for each of its nodes, so a large one isn't laid out
+// after every small edit. It's left open, and its table only gains the nodes that an edit makes.
+
+import ./diagram { Diagram }
+import ./nodes { Id, Nodes }
+import ./table { Table, small_size }
+import ./tree { Tree }
+
+// `==` would tell two drafts of the same tree apart, so compare their diagrams.
+pub type Draft<T: Key + Copy + Owned> = settled(Diagram<T>) | open(Box<Workspace<T>>)
+
+pub type Workspace<T: Key + Copy + Owned> { table: Table<T>, root: Id, first_size: Size }
+  claim @root < @table.nodes.list.size
+
+// Returns a diagram that has `value` wherever `mask` is `marked`, and is like this one elsewhere.
+pub fn overwritten<T: Key + Copy + Owned>(
+  original: Diagram<T>,
+  mask: Diagram<Bool>,
+  marked: Bool,
+  value: T,
+) -> Diagram<T> {
+  claim result.tree() == original.tree().overwritten(mask.tree(), marked, value)
+
+  var edited: Draft<T> = :settled(original)
+  edited.overwrite(mask, marked, value)
+  edited.diagram()
+}
+
+// Gives the tree this value wherever `mask` is `marked`.
+pub fn Draft.overwrite(edit self, mask: Diagram<Bool>, marked: Bool, value: T) {
+  claim @tree() == (old self).tree().overwritten(mask.tree(), marked, value)
+
+  if @is_always(value) { return }
+  if mask.top() is :leaf(everywhere) {
+    if everywhere == marked { self = :settled(Diagram.leaf(value)) }
+    return
+  }
+
+  match edit self {
+    :settled(original) => {
+      var space = Workspace.of(original)
+      space.overwrite(mask, marked, value)
+      self = if space.is_due_to_settle() { :settled(space.diagram()) } else { :open(Box.of(space)) }
+    }
+    :open(space) => {
+      space.overwrite(mask, marked, value)
+      if space.is_due_to_settle() { self = :settled(space.diagram()) }
+    }
+  }
+}
+
+pub fn Draft.diagram(self) -> Diagram<T> {
+  claim result.tree() == @tree()
+
+  match self {
+    :settled(whole) => whole
+    :open(space) => space.diagram()
+  }
+}
+
+// Returns the value in the combination where `choices` says which options are on.
+pub fn Draft.get(self, choices: Map<Text, Bool>) -> T {
+  claim result == @tree().at(SpecMap.of(choices))
+
+  match self {
+    :settled(whole) => whole.get(choices)
+    :open(space) => space.table.nodes.get(space.root, choices)
+  }
+}
+
+pub fn Draft.is_always(self, value: T) -> Bool {
+  claim result == (@tree() == :leaf(value))
+
+  match self {
+    :settled(whole) => whole.top() is :leaf(only) and only == value
+    :open(space) => space.table.nodes.list[space.root] is :leaf(only) and only == value
+  }
+}
+
+fn Workspace.of(original: Diagram<T>) -> Workspace<T> {
+  claim result.tree() == original.tree()
+
+  first_size = original.nodes.list.size
+  start = original.nodes.copy_with_room(first_size + 4)
+  Workspace { table: Table.of(start), root: original.root(), first_size }
+}
+
+fn Workspace.overwrite(edit self, mask: Diagram<Bool>, marked: Bool, value: T) {
+  claim @tree() == (old self).tree().overwritten(mask.tree(), marked, value)
+
+  leaf = @table.leaf(value)
+  change = Change<T> { masks: mask.nodes, marked, leaf, value: proof_only(value) }
+  var done = Map<(Id, Id), Id>()
+  @root = change.apply(edit @table, @root, mask.root(), edit done)
+}
+
+// Settling frees the nodes and values that edits have replaced. Once a table has grown by half,
+// that costs about as much as those edits did.
+fn Workspace.is_due_to_settle(self) -> Bool {
+  list = @table.nodes.list
+  list.size <= small_size or list.size - @first_size >= @first_size / 2 or list[@root] is :leaf(_)
+}
+
+fn Workspace.diagram(self) -> Diagram<T> { Diagram.of(@table.nodes, @root) }
+
+// One edit, whose value is at `leaf` in the table.
+type Change<T: Key + Copy + Owned> {
+  masks: Frozen<Nodes<Bool>>,
+  marked: Bool,
+  leaf: Id,
+  value: ProofOnly<T>,
+}
+
+// Returns the tree at `id`, overwritten under the one at `mask`. `done` has each such pair that was
+// met before, without which a shared branch would be visited once for each way to reach it.
+fn Change.apply(self, edit into: Table<T>, id: Id, mask: Id, edit done: Map<(Id, Id), Id>) -> Id {
+  proved require id < into.trees().size and mask < @masks.list.size
+  proved require @has_made(done, into.trees())
+  decreases id + mask
+  claim terminates
+  claim into.extends(old into) and @has_made(done, into.trees())
+  claim @gives(result, id, mask, into.trees())
+
+  test = match @masks.list[mask] {
+    :leaf(everywhere) => return if everywhere == @marked { @leaf } else { id }
+    :fork(fork) => fork
+  }
+
+  if id == @leaf { return id }
+  if done.get((id, mask)) is some(known) { return known }
+
+  // Each of the two is only split if it tests the earlier option.
+  (option, off, on) = match into.nodes.list[id] {
+    :fork(fork) if fork.option < test.option => (fork.option, (fork.off, mask), (fork.on, mask))
+    :fork(fork) if fork.option == test.option =>
+      (fork.option, (fork.off, test.off), (fork.on, test.on))
+    else => (test.option, (id, test.off), (id, test.on))
+  }
+
+  // allow(deep-input): it goes one level deeper for each option that the two depend on.
+  new_off = @apply(edit into, off.0, off.1, edit done)
+  new_on = @apply(edit into, on.0, on.1, edit done)
+  made = into.branch(option, new_off, new_on)
+  done[(id, mask)] = made
+  made
+}
+
+// The tree that the draft stands for, for claims.
+pub spec fn Draft.tree(self) -> Tree<T> {
+  match self {
+    :settled(whole) => whole.tree()
+    :open(space) => space.tree()
+  }
+}
+
+spec fn Workspace.tree(self) -> Tree<T> { @table.trees()[@root] }
+
+spec fn Change.gives(self, made: Id, id: Id, mask: Id, trees: [Tree<T>]) -> Bool {
+  made < trees.size
+    and id < trees.size
+    and mask < @masks.list.size
+    and trees[made] == trees[id].overwritten(@masks.trees()[mask], @marked, @value)
+}
+
+spec fn Change.has_made(self, done: Map<(Id, Id), Id>, trees: [Tree<T>]) -> Bool {
+  @leaf < trees.size
+    and trees[@leaf] == :leaf(@value)
+    and every pair, made in done { @gives(made, pair.0, pair.1, trees) }
+}
