@@ -1,8 +1,10 @@
 // A decision tree as it's stored, with one node for each different branch.
 
-part copier
+part copier, restricting, splitting
 
+import ./lemmas { ignores_other_choices }
 import ./nodes { Fork, Id, Node, Nodes }
+import ./table { Table }
 import ./tree { Tree, branch }
 
 // The nodes are always laid out in the same order, so `==` and a hash go by what a diagram means.
@@ -51,6 +53,24 @@ pub fn Diagram.get(self, choices: Map<Text, Bool>) -> T {
   claim result == @tree().at(SpecMap.of(choices))
 
   @nodes.get(@root(), choices)
+}
+
+// Returns each option that the diagram tests.
+pub fn Diagram.options(self) -> Set<Text> {
+  claim every option: Text { result.has(option) == @tree().mentions(option) }
+
+  proof mentions_its_forks(self)
+  var options = Set<Text>()
+  for id, node in @nodes.list {
+    invariant every option in options { @tree().mentions(option) }
+    invariant every done in @nodes.list[..id] {
+      if done is :fork(fork) { options.has(fork.option.value) }
+    }
+
+    if node is :fork(fork) { options.add(fork.option.value) }
+  }
+
+  options
 }
 
 // The tree that the diagram stands for, for claims.

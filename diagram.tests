@@ -24,3 +24,33 @@ test "a branch that's reached in two ways is copied once" {
   expect copied.get(Map.of_pairs([("c", true)])) == 2
   expect copied.get(Map.of_pairs([("b", true), ("c", true)])) == 1
 }
+
+// Has each of the eight values where a, b and c are set as the bits of its position are.
+fn over_three_options<T: Key + Copy + Owned>(values: [T]) -> Diagram<T> {
+  var built = Table.of(Nodes<T>.with_room_for(0))
+  var level = values.map(value => built.leaf(value))
+  for option in ["c", "b", "a"] {
+    half = level.size / 2
+    level = List.filled_by(half, at => built.branch(Frozen.of(option), level[at], level[half + at]))
+  }
+
+  Diagram.of(built.nodes, level[0])
+}
+
+type Colour = red | green | blue
+
+test "fixing an option leaves the values on that side" (values: [Colour; 8], is_on: Bool) {
+  (option, bit) = each(("a", 1), ("b", 2), ("c", 4), ("unused", 0))
+  left = List.filled_by(8, at => values[if is_on { at | bit } else { at & ~bit }])
+  smaller = over_three_options(values).restricted(Map.of_pairs([(Text(option), is_on)]))
+  expect smaller == over_three_options(left)
+  expect not smaller.options().has(option)
+}
+
+test "each value gets a mask of where it is" (values: [Colour; 8]) {
+  masks = over_three_options(values).by_value()
+  expect Set.of(masks.keys()) == Set.of(values)
+  for value, mask in masks {
+    expect mask == over_three_options(values.map(other => other == value))
+  }
+}

@@ -57,6 +57,21 @@ pub proof fn ignores_repeats<T: Key + Copy + Owned>(
   goes_by_settings(tree, c.union(SpecMap.of(all)).union(SpecMap.of(few)), c.union(SpecMap.of(all)))
 }
 
+// Fixing options that a tree doesn't test leaves it as it is.
+pub proof fn ignores_other_choices<T: Key + Copy + Owned>(tree: Tree<T>, chosen: Map<Text, Bool>) {
+  require every option: Text {
+    if tree.mentions(option) { not chosen.has(option) }
+  }
+
+  claim tree.restricted(chosen) == tree
+
+  if tree is :split(split) {
+    prove tree.mentions(split.option)
+    ignores_other_choices(split.off, chosen)
+    ignores_other_choices(split.on, chosen)
+  }
+}
+
 spec fn node_count<T: Key + Copy + Owned>(tree: Tree<T>) -> Int {
   claim result >= 1
 

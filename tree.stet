@@ -82,6 +82,23 @@ pub fn Tree.restricted(self, chosen: Map<Text, Bool>) -> Tree<T> {
   }
 }
 
+// The tree that's true just where this one has `value`.
+pub spec fn Tree.mask_of(self, value: T) -> Tree<Bool> {
+  claim every c: Combination { result.at(c) == (@at(c) == value) }
+  claim every option: Text {
+    if @starts_after(option) { result.starts_after(option) }
+  }
+
+  claim every option: Text {
+    if result.mentions(option) { @mentions(option) }
+  }
+
+  match self {
+    :leaf(present) => :leaf(present == value)
+    :split(split) => branch(split.option, split.off.mask_of(value), split.on.mask_of(value))
+  }
+}
+
 // Adds each option that the tree tests to `options`.
 pub fn Tree.add_options_to(self, edit options: Set<Text>) {
   claim every option: Text {
