@@ -1,12 +1,11 @@
 // Catalogs in which a key depends on all twenty options, but the same few cases keep coming up.
 // Each has to take under 3 seconds and 200 MB.
 
-import unix { Process }
+import tasks
 import variantmap { Condition, Term, VariantMap }
 
 const key_count = 200
-const max_micros = 3_000_000
-const max_bytes = 200_000_000
+const limits = tasks.Limits { cpu: :total(3s), memory: 200_000_000 }
 const options: List<Text> = List.filled_by(20, n => "o{(n + 1).zero_pad(2)}")
 
 type Parts = VariantMap<Int, Text>
@@ -17,19 +16,9 @@ fn confirm(is_right: Bool, what: Str) {
   if not is_right { fail Mismatch { what } }
 }
 
-// Returns the processor time so far, which a busy machine hardly changes, and checks the memory.
-fn micros_used() -> Int {
-  :ok(user, system, peak) = Process.resource_usage() else fail Mismatch { what: "no usage" }
-  confirm(peak < max_bytes, "it took {peak / 1_000_000} MB")
-  user + system
-}
-
-// Makes the same edits to each key, and stops as soon as that takes too much memory.
+// Makes the same edits to each key.
 fn filled<E>(take parts: Parts, fill: fn(edit Parts, Int) fails E) -> Parts {
-  for key in 0..key_count {
-    fill(edit parts, key)
-    _ = micros_used()
-  }
+  for key in 0..key_count { fill(edit parts, key) }
 
   parts
 }
@@ -135,19 +124,11 @@ fn a_value_for_each_combination() {
   confirm(numbers.get(0, ["o01", "o03"]) == 5, "one combination")
 }
 
-fn timed<E>(name: Str, run: fn() fails E) {
-  start = micros_used()
-  run()
-  micros = micros_used() - start
-  Console.print("{name}: {micros / 1000} ms")
-  confirm(micros < max_micros, "{name} took too long")
-}
-
 fn main() {
-  timed("colours in alphabetical order", colours_in_alphabetical_order)
-  timed("colours in the opposite order", colours_in_the_opposite_order)
-  timed("a chosen colour", a_chosen_colour)
-  timed("inserts and removals in turn", inserts_and_removals_in_turn)
-  timed("at least ten options", at_least_ten_options)
-  timed("a value for each combination", a_value_for_each_combination)
+  tasks.isolated(limits: limits, colours_in_alphabetical_order)
+  tasks.isolated(limits: limits, colours_in_the_opposite_order)
+  tasks.isolated(limits: limits, a_chosen_colour)
+  tasks.isolated(limits: limits, inserts_and_removals_in_turn)
+  tasks.isolated(limits: limits, at_least_ten_options)
+  tasks.isolated(limits: limits, a_value_for_each_combination)
 }
