@@ -2,41 +2,45 @@
 
 part terms
 
+import ./diagram { Diagram }
+import ./draft { Draft, overwritten }
 import ./lemmas { goes_by_settings, is_canonical, sides_are_settings }
 import ./reading { is_name, is_phrase, reads_as_true }
-import ./tree { Combination, Tree, branch }
+import ./tree { Combination, Tree }
 
 // Two conditions are `==` exactly when they hold in the same combinations, however they were built.
-pub type Condition { internal readonly tree: Tree<Bool> }
+pub type Condition { internal readonly diagram: Diagram<Bool> }
 
 Condition is Equal
+
+internal fn Condition.of(mask: Diagram<Bool>) -> Condition { Condition { diagram: mask } }
 
 // Holds in every combination.
 pub fn Condition.always() -> Condition {
   claim every c: Combination { result.at(c) }
 
-  Condition { tree: :leaf(true) }
+  Condition { diagram: Diagram.leaf(true) }
 }
 
 // Holds in no combination.
 pub fn Condition.impossible() -> Condition {
   claim every c: Combination { not result.at(c) }
 
-  Condition { tree: :leaf(false) }
+  Condition { diagram: Diagram.leaf(false) }
 }
 
 // Holds where the option is on.
 pub fn Condition.on(option: Str) -> Condition {
   claim every c: Combination { result.at(c) == (c.get(option) == true) }
 
-  Condition { tree: branch(option, :leaf(false), :leaf(true)) }
+  Condition { diagram: Diagram.test(option, off: false, on: true) }
 }
 
 // Holds where the option is off.
 pub fn Condition.off(option: Str) -> Condition {
   claim every c: Combination { result.at(c) == (c.get(option) != true) }
 
-  Condition { tree: branch(option, :leaf(true), :leaf(false)) }
+  Condition { diagram: Diagram.test(option, off: true, on: false) }
 }
 
 pub fn Condition.negated(self) -> Condition {
@@ -50,14 +54,16 @@ pub fn Condition.and(self, other: Condition) -> Condition {
   claim every c: Combination { result.at(c) == (@at(c) and other.at(c)) }
   claim result.keeps_to(self, other)
 
-  @unless(other.negated())
+  if @diagram.top() is :leaf(true) { return other }
+  Condition { diagram: overwritten(@diagram, other.diagram, marked: false, value: false) }
 }
 
 pub fn Condition.or(self, other: Condition) -> Condition {
   claim every c: Combination { result.at(c) == (@at(c) or other.at(c)) }
   claim result.keeps_to(self, other)
 
-  Condition { tree: @tree.overwritten(other.tree, true, true) }
+  if @diagram.top() is :leaf(false) { return other }
+  Condition { diagram: overwritten(@diagram, other.diagram, marked: true, value: true) }
 }
 
 // Holds where this condition does and the other doesn't.
@@ -65,7 +71,7 @@ pub fn Condition.unless(self, other: Condition) -> Condition {
   claim every c: Combination { result.at(c) == (@at(c) and not other.at(c)) }
   claim result.keeps_to(self, other)
 
-  Condition { tree: @tree.overwritten(other.tree, true, false) }
+  Condition { diagram: overwritten(@diagram, other.diagram, marked: true, value: false) }
 }
 
 // Holds where each of the conditions does, and so always if there are none.
@@ -74,10 +80,16 @@ pub fn Condition.all_of(conditions: [Condition]) -> Condition {
     result.at(c) == every part in conditions { part.at(c) }
   }
 
-  var all = Condition.always()
-  for part in conditions { all = all.and(part) }
+  var all: Draft<Bool> = :settled(Diagram.leaf(true))
+  for at, part in conditions {
+    invariant every c: Combination {
+      all.tree().at(c) == every done in conditions[..at] { done.at(c) }
+    }
 
-  all
+    all.overwrite(part.diagram, marked: false, value: false)
+  }
+
+  Condition { diagram: all.diagram() }
 }
 
 // Holds where at least one of the conditions does, and so nowhere if there are none.
@@ -86,10 +98,16 @@ pub fn Condition.any_of(conditions: [Condition]) -> Condition {
     result.at(c) == any part in conditions { part.at(c) }
   }
 
-  var either = Condition.impossible()
-  for part in conditions { either = either.or(part) }
+  var either: Draft<Bool> = :settled(Diagram.leaf(false))
+  for at, part in conditions {
+    invariant every c: Combination {
+      either.tree().at(c) == any done in conditions[..at] { done.at(c) }
+    }
 
-  either
+    either.overwrite(part.diagram, marked: true, value: true)
+  }
+
+  Condition { diagram: either.diagram() }
 }
 
 // Whether the condition holds when the listed options are on, and all others are off.
@@ -102,10 +120,10 @@ pub fn Condition.holds(self, on: [Text]) -> Bool {
   prove every c: Combination {
     if has_just(c, on) { @at(c) == @at(SpecMap.of(settings)) }
   } by {
-    goes_by_settings(@tree, c, SpecMap.of(settings))
+    goes_by_settings(@tree(), c, SpecMap.of(settings))
   }
 
-  @tree.get(settings)
+  @diagram.get(settings)
 }
 
 // Returns the options that make a difference to the condition, sorted by name.
@@ -113,61 +131,15 @@ pub fn Condition.options(self) -> List<Text> {
   claim every option: Text { result.has(option) == @mentions(option) }
   claim every i in 1..result.size { result[i - 1] < result[i] }
 
-  var options = Set<Text>()
-  @tree.add_options_to(edit options)
-  options.keys().sorted()
+  @diagram.options().keys().sorted()
 }
 
-// Returns each of a tree's values, with the condition under which the tree has it.
-pub fn by_value<T: Key + Copy + Owned>(tree: Tree<T>) -> Map<T, Condition> {
-  claim every c: Combination { result.has(tree.at(c)) }
-  claim every value, when in result {
-    every c: Combination { when.at(c) == (tree.at(c) == value) }
-  }
-
-  claim every _, when in result { when.tree is not :leaf(false) }
-  claim every _, when in result {
-    every option: Text {
-      if tree.starts_after(option) { when.tree.starts_after(option) }
-    }
-  }
-
-  claim every _, when in result {
-    every option: Text {
-      if when.mentions(option) { tree.mentions(option) }
-    }
-  }
-
-  var answer = Map<T, Condition>()
-  match tree {
-    :leaf(value) => answer[value] = Condition.always()
-    :split(split) => {
-      on = by_value(split.on)
-      off = by_value(split.off)
-      for value, when in on {
-        invariant every seen, _ in on { _rest.has(seen) or answer.has(seen) }
-
-        when_off: Tree<Bool> = off.get(value)?.tree else :leaf(false)
-        answer[value] = Condition { tree: branch(split.option, when_off, when.tree) }
-      }
-
-      for value, when in off {
-        invariant every seen, _ in on { answer.has(seen) }
-        invariant every seen, _ in off { _rest.has(seen) or answer.has(seen) }
-
-        if on.has(value) { continue }
-        answer[value] = Condition { tree: branch(split.option, when.tree, :leaf(false)) }
-      }
-    }
-  }
-
-  answer
-}
+internal spec fn Condition.tree(self) -> Tree<Bool> { @diagram.tree() }
 
 // Whether the condition holds in a combination, for claims.
-pub spec fn Condition.at(self, c: Combination) -> Bool { @tree.at(c) }
+pub spec fn Condition.at(self, c: Combination) -> Bool { @tree().at(c) }
 
-pub spec fn Condition.mentions(self, option: Str) -> Bool { @tree.mentions(option) }
+pub spec fn Condition.mentions(self, option: Str) -> Bool { @tree().mentions(option) }
 
 // Whether the condition depends only on options that `a` or `b` does.
 pub spec fn Condition.keeps_to(self, a: Condition, b: Condition) -> Bool {

@@ -1,12 +1,12 @@
 // Edits a diagram. Laying one out takes time for each of its nodes, so a large one isn't laid out
 // after every small edit. It's left open, and its table only gains the nodes that an edit makes.
 
-import ./diagram { Diagram }
+import ./diagram { Diagram, equal_when_trees_are }
 import ./nodes { Id, Nodes }
 import ./table { Table, small_size }
 import ./tree { Tree }
 
-// `==` would tell two drafts of the same tree apart, so compare their diagrams.
+// `==` would tell two drafts of the same tree apart, so use `has_same_tree`.
 pub type Draft<T: Key + Copy + Owned> = settled(Diagram<T>) | open(Box<Workspace<T>>)
 
 pub type Workspace<T: Key + Copy + Owned> { table: Table<T>, root: Id, first_size: Size }
@@ -75,6 +75,14 @@ pub fn Draft.is_always(self, value: T) -> Bool {
     :settled(whole) => whole.top() is :leaf(only) and only == value
     :open(space) => space.table.nodes.list[space.root] is :leaf(only) and only == value
   }
+}
+
+pub fn Draft.has_same_tree(self, other: Draft<T>) -> Bool {
+  claim result == (@tree() == other.tree())
+
+  (ours, theirs) = (@diagram(), other.diagram())
+  proof equal_when_trees_are(ours, theirs)
+  ours == theirs
 }
 
 fn Workspace.of(original: Diagram<T>) -> Workspace<T> {

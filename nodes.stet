@@ -10,7 +10,9 @@ pub data Fork { option: Frozen<Text>, off: Id, on: Id }
 
 pub type Nodes<T: Key + Copy + Owned> { pub readonly list: List<Node<T>> }
   claim @trees().size == @list.size
-  claim every id, node in @list { node.fits(@trees(), id) and @trees()[id] == node.tree(@trees()) }
+  claim every id, node in @list {
+    node.fits(@trees(), id) and @trees()[id] == node.tree(@trees())
+  }
   claim every later in 0..@list.size {
     every earlier in 0..later { @trees()[earlier] != @trees()[later] }
   }
@@ -48,12 +50,17 @@ pub fn Nodes.push(edit self, take node: Node<T>) -> Id {
 pub fn Nodes.get(self, root: Id, choices: Map<Text, Bool>) -> T {
   proved require root < @list.size
   decreases root
+  claim terminates
   claim result == @trees()[root].at(SpecMap.of(choices))
 
   match @list[root] {
     :leaf(value) => value
-    :fork(fork) if choices.get(fork.option.value) == true => @get(fork.on, choices)
-    :fork(fork) => @get(fork.off, choices)
+    :fork(fork) => {
+      side = if choices.get(fork.option.value) == true { fork.on } else { fork.off }
+
+      // allow(deep-input): it goes one level deeper for each option that the tree depends on.
+      @get(side, choices)
+    }
   }
 }
 
@@ -71,7 +78,9 @@ spec fn trees_of<T: Key + Copy + Owned>(list: [Node<T>]) -> [Tree<T>] {
 // Whether the node makes a reduced tree out of those that come before `id`.
 pub spec fn Node.fits(self, trees: [Tree<T>], id: Int) -> Bool {
   :fork(fork) = self else return true
-  fork.off < id and fork.on < id and id <= trees.size
+  fork.off < id
+    and fork.on < id
+    and id <= trees.size
     and trees[fork.off] != trees[fork.on]
     and trees[fork.off].starts_after(fork.option.value)
     and trees[fork.on].starts_after(fork.option.value)

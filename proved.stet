@@ -2,19 +2,21 @@
 // proofs, and users can't import it.
 
 import ./condition { has_just }
+import ./diagram { equal_when_trees_are }
 import ./lemmas {
   difference, goes_by_settings, ignores_repeats, is_canonical, tests_just_what_matters,
   turning_point,
 }
 import ./tree { Combination }
-import ./variantmap { Condition, VariantMap, equal_when_they_agree }
+import ./variantmap { Condition, VariantMap }
 
 pub type Parts = VariantMap<Text, Int>
 
 pub proof fn conditions_are_equal_when_they_mean_the_same(a: Condition, b: Condition) {
   claim (a == b) == every c: Combination { a.at(c) == b.at(c) }
 
-  if every c: Combination { a.at(c) == b.at(c) } { is_canonical(a.tree, b.tree) }
+  equal_when_trees_are(a.diagram, b.diagram)
+  if every c: Combination { a.at(c) == b.at(c) } { is_canonical(a.tree(), b.tree()) }
 }
 
 // The claim on `options` is about what a tree tests, and this says what that means.
@@ -25,7 +27,7 @@ pub proof fn options_are_those_that_make_a_difference(when: Condition, option: T
     }
   }
 
-  tests_just_what_matters(when.tree, option)
+  tests_just_what_matters(when.tree(), option)
 }
 
 pub proof fn maps_are_equal_when_they_mean_the_same(a: Parts, b: Parts) {
@@ -33,8 +35,6 @@ pub proof fn maps_are_equal_when_they_mean_the_same(a: Parts, b: Parts) {
   spec have_same_options =
     a.options.names == b.options.names and a.options.chosen == b.options.chosen
   claim (a == b) == (have_same_options and agree)
-
-  if have_same_options and agree { equal_when_they_agree(a, b) }
 }
 
 // No choice of names can make one condition look like another.
@@ -81,7 +81,7 @@ pub proof fn holds_picks_the_value_that_get_gives(map: Parts, key: Text, on: [Te
     prove every _, when in answer {
       when.at(combination_of(on)) == when.at(SpecMap.of(fixed.chosen))
     } by {
-      goes_by_settings(when.tree, combination_of(on), SpecMap.of(fixed.chosen))
+      goes_by_settings(when.tree(), combination_of(on), SpecMap.of(fixed.chosen))
     }
   }
 }
@@ -92,7 +92,7 @@ pub proof fn every_listed_value_occurs(map: Parts, key: Text, value: Int?) {
   }
 
   if map.lookup(key) returns answer and answer.get(value) is some(when) {
-    prove map.at(key, difference(when.tree, :leaf(false))) == value
+    prove map.at(key, difference(when.tree(), :leaf(false))) == value
   }
 }
 
@@ -107,7 +107,7 @@ pub proof fn named_options_make_a_difference(map: Parts, key: Text, value: Int?,
   }
 
   if map.lookup(key) returns answer and answer.get(value) is some(when) and when.mentions(option) {
-    c = turning_point(when.tree, option)
+    c = turning_point(when.tree(), option)
     prove when.at(c.with_entry(option, true)) != when.at(c.with_entry(option, false))
     prove map.at(key, c.with_entry(option, true)) != map.at(key, c.with_entry(option, false))
   }
@@ -154,10 +154,9 @@ pub fn choosing_and_editing_commute(
   prove every c: Combination {
     when.at(chosen_first.with_choices(c)) == when.at(map.with_choices(chosen_first.with_choices(c)))
   } by {
-    ignores_repeats(when.tree, c, map.options.chosen, chosen_first.options.chosen)
+    ignores_repeats(when.tree(), c, map.options.chosen, chosen_first.options.chosen)
   }
 
-  proof equal_when_they_agree(chosen_first, edited_first)
   chosen_first == edited_first
 }
 
@@ -165,6 +164,7 @@ pub fn choosing_and_editing_commute(
 // user can, so add any new one here.
 pub fn every_call_comes_back(
   map: Parts,
+  other_map: Parts,
   on: [Text],
   off: [Text],
   key: Text,
@@ -186,4 +186,5 @@ pub fn every_call_comes_back(
   _ = (a.and(b), a.or(b), a.unless(b), a.negated())
   _ = (Condition.all_of(conditions), Condition.any_of(conditions))
   _ = (a.holds(on), a.options(), a.terms(), a.text())
+  _ = (map == other_map, a == b)
 }

@@ -71,19 +71,19 @@ fn cover(
     }
   }
 
-  if needed.tree is :leaf(false) { return needed }
-  if allowed.tree is :leaf(true) {
+  if needed.diagram.top() is :leaf(false) { return needed }
+  if allowed.diagram.top() is :leaf(true) {
     terms.push(path)
     return allowed
   }
 
   // Neither is a leaf now, since only a leaf can hold everywhere or nowhere.
-  prove if needed.tree is :leaf(true) { allowed.tree == :leaf(true) } by {
-    is_canonical(allowed.tree, :leaf(true))
+  prove if needed.tree() is :leaf(true) { allowed.tree() == :leaf(true) } by {
+    is_canonical(allowed.tree(), :leaf(true))
   }
 
-  prove if allowed.tree is :leaf(false) { needed.tree == :leaf(false) } by {
-    is_canonical(needed.tree, :leaf(false))
+  prove if allowed.tree() is :leaf(false) { needed.tree() == :leaf(false) } by {
+    is_canonical(needed.tree(), :leaf(false))
   }
 
   option = first_option(needed, allowed)
@@ -105,21 +105,19 @@ fn cover(
   rest = needed_on.unless(covered_on).or(needed_off.unless(covered_off))
   prove rest.keeps_to(needed, allowed) and not rest.mentions(option)
   covered_both = cover(rest, allowed_on.and(allowed_off), edit path, edit terms)
-  covered_on.unless(Condition.off(option))
-    .or(covered_off.unless(Condition.on(option)))
-    .or(covered_both)
+  covered_on.and(Condition.on(option)).or(covered_off.and(Condition.off(option))).or(covered_both)
 }
 
 fn first_option(needed: Condition, allowed: Condition) -> Text {
-  match (needed.tree, allowed.tree) {
-    (:split(a), :split(b)) => if a.option < b.option { a.option } else { b.option }
+  match (needed.diagram.top(), allowed.diagram.top()) {
+    (:fork(a), :fork(b)) => if a.option < b.option { a.option.value } else { b.option.value }
     else => panic("what's needed is always allowed, so cover has dealt with the leaves")
   }
 }
 
 // Returns the condition with the option off, and with it on. No option in it may come earlier.
 fn Condition.sides(self, option: Str) -> (Condition, Condition) {
-  proved require if @tree is :split(split) { option <= split.option }
+  proved require if @tree() is :split(split) { option <= split.option }
   claim every c: Combination { result.0.at(c) == @at(c.with_entry(option, false)) }
   claim every c: Combination { result.1.at(c) == @at(c.with_entry(option, true)) }
   claim every c: Combination {
@@ -128,10 +126,12 @@ fn Condition.sides(self, option: Str) -> (Condition, Condition) {
 
   claim not result.0.mentions(option) and not result.1.mentions(option)
 
-  proof sides_are_settings(@tree, option)
-  match @tree {
-    :split(split) if split.option == option =>
-      (Condition { tree: split.off }, Condition { tree: split.on })
+  proof sides_are_settings(@tree(), option)
+  match @diagram.top() {
+    :fork(fork) if fork.option.value == option => (
+      Condition { diagram: Diagram.of(@diagram.nodes, fork.off) },
+      Condition { diagram: Diagram.of(@diagram.nodes, fork.on) },
+    )
     else => (self, self)
   }
 }
@@ -214,7 +214,7 @@ spec fn options_in(a: Condition, b: Condition) -> SpecSet<Text> {
     result.has(option) == (a.mentions(option) or b.mentions(option))
   }
 
-  tested_by(a.tree).union(tested_by(b.tree))
+  tested_by(a.tree()).union(tested_by(b.tree()))
 }
 
 // This is why `cover` ends: its inner calls lose one option, and gain none.

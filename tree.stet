@@ -2,11 +2,13 @@
 //
 // Options are tested in the order of their names, and never where both sides would be the same. So
 // there's just one tree for each meaning, and `==` on trees compares their meanings.
+//
+// These are only for claims, since twenty options can make a million leaves. The code keeps
+// diagrams, which share a tree's branches, and proves what tree each one stands for.
 
 // Values have to be Keys, which rules out floats: NaN isn't equal to itself, so it can't be merged.
-pub type Tree<T: Key + Copy + Owned> = leaf(T) | split(Frozen<Split<T>>)
+pub type Tree<T: Key + Copy + Owned> = leaf(T) | split(Split<T>)
 
-// A Split is Frozen so that an edit can share the branches that it leaves alone.
 pub type Split<T: Key + Copy + Owned> {
   pub readonly option: Text,
   pub readonly off: Tree<T>,
@@ -19,25 +21,14 @@ pub type Split<T: Key + Copy + Owned> {
 pub type Combination = SpecMap<Text, Bool>
 
 // Returns a tree that's `on` where the option is on, and `off` elsewhere.
-pub fn branch<T: Key + Copy + Owned>(option: Str, take off: Tree<T>, take on: Tree<T>) -> Tree<T> {
-  proved require off.starts_after(option) and on.starts_after(option)
+pub spec fn branch<T: Key + Copy + Owned>(option: Str, off: Tree<T>, on: Tree<T>) -> Tree<T> {
+  require off.starts_after(option) and on.starts_after(option)
 
-  if off == on { off } else { :split(Frozen.of(Split { option, off, on })) }
-}
-
-// Returns the value in the combination where `choices` says which options are on.
-pub fn Tree.get(self, choices: Map<Text, Bool>) -> T {
-  claim result == @at(SpecMap.of(choices))
-
-  match self {
-    :leaf(value) => value
-    :split(split) if choices.get(split.option) == true => split.on.get(choices)
-    :split(split) => split.off.get(choices)
-  }
+  if off == on { off } else { :split(Split { option, off, on }) }
 }
 
 // Returns a tree that has `value` wherever `mask` is `marked`, and is like this one elsewhere.
-pub fn Tree.overwritten(self, mask: Tree<Bool>, marked: Bool, value: T) -> Tree<T> {
+pub spec fn Tree.overwritten(self, mask: Tree<Bool>, marked: Bool, value: T) -> Tree<T> {
   claim every c: Combination {
     result.at(c) == if mask.at(c) == marked { value } else { @at(c) }
   }
@@ -53,18 +44,25 @@ pub fn Tree.overwritten(self, mask: Tree<Bool>, marked: Bool, value: T) -> Tree<
   :split(test) = mask else return if mask == :leaf(marked) { :leaf(value) } else { self }
   match self {
     :leaf(present) if present == value => self
-    :split(split) if split.option < test.option =>
-      branch(split.option, split.off.overwritten(mask, marked, value), split.on.overwritten(mask, marked, value))
+    :split(split) if split.option < test.option => branch(
+      split.option,
+      split.off.overwritten(mask, marked, value),
+      split.on.overwritten(mask, marked, value),
+    )
     :split(split) if split.option == test.option => {
       off = split.off.overwritten(test.off, marked, value)
       branch(split.option, off, split.on.overwritten(test.on, marked, value))
     }
-    else => branch(test.option, @overwritten(test.off, marked, value), @overwritten(test.on, marked, value))
+    else => branch(
+      test.option,
+      @overwritten(test.off, marked, value),
+      @overwritten(test.on, marked, value),
+    )
   }
 }
 
 // Returns the tree that's left when some options are fixed.
-pub fn Tree.restricted(self, chosen: Map<Text, Bool>) -> Tree<T> {
+pub spec fn Tree.restricted(self, chosen: Map<Text, Bool>) -> Tree<T> {
   claim every c: Combination { result.at(c) == @at(c.union(SpecMap.of(chosen))) }
   claim every option: Text {
     if @starts_after(option) { result.starts_after(option) }
@@ -97,18 +95,6 @@ pub spec fn Tree.mask_of(self, value: T) -> Tree<Bool> {
     :leaf(present) => :leaf(present == value)
     :split(split) => branch(split.option, split.off.mask_of(value), split.on.mask_of(value))
   }
-}
-
-// Adds each option that the tree tests to `options`.
-pub fn Tree.add_options_to(self, edit options: Set<Text>) {
-  claim every option: Text {
-    options.has(option) == ((old options).has(option) or @mentions(option))
-  }
-
-  :split(split) = self else return
-  options.add(split.option)
-  split.off.add_options_to(edit options)
-  split.on.add_options_to(edit options)
 }
 
 // The tree's meaning: its value in a combination.

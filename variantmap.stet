@@ -3,6 +3,8 @@
 pub module
 
 import ./condition
+import ./diagram { Diagram }
+import ./draft { Draft }
 import ./lemmas { difference, is_canonical }
 import ./options { Options }
 import ./tree { Combination, Tree }
@@ -16,20 +18,33 @@ pub type OptionError = options.OptionError
 pub type VariantMap<K: Key + Copy + Owned, V: Key + Copy + Owned> {
   internal readonly options: Options,
 
-  // A value is Frozen because one insert may put it in a great many leaves.
-  trees: Map<K, Tree<Frozen<V>?>>,
+  // A value is Frozen so that edits and smaller maps can share it.
+  drafts: Map<K, Draft<Frozen<V>?>>,
 }
   // A key that's absent from every combination isn't stored.
-  claim every _, tree in @trees { tree is not :leaf(none) }
+  claim every _, draft in @drafts { draft.tree() is not :leaf(none) }
 
   // No key depends on an option that has been chosen.
-  claim every _, tree in @trees {
+  claim every _, draft in @drafts {
     every option: Text {
-      if tree.mentions(option) { not @options.chosen.has(option) }
+      if draft.tree().mentions(option) { not @options.chosen.has(option) }
     }
   }
 
-VariantMap is Equal
+VariantMap<K, V> is Equal {
+  fn equals(self, other: Self) -> Bool {
+    claim result
+      == (@options == other.options
+        and every key: K, c: Combination { @at(key, c) == other.at(key, c) })
+
+    proof same_trees_when_they_agree(self, other)
+    @options == other.options
+      and other.drafts.all((key, _) => @drafts.has(key))
+      and @drafts.all(
+        (key, ours) => other.drafts.get(key) is some(theirs) and ours.has_same_tree(theirs)
+      )
+  }
+}
 
 // Returns a map that's empty in every combination of the options.
 pub fn VariantMap.new(option_names: [Text]) -> VariantMap<K, V> {
@@ -37,7 +52,7 @@ pub fn VariantMap.new(option_names: [Text]) -> VariantMap<K, V> {
   claim every option: Text { result.options.names.has(option) == option_names.has(option) }
   claim result.options.chosen.is_empty()
 
-  VariantMap { options: Options.new(option_names), trees: Map() }
+  VariantMap { options: Options.new(option_names), drafts: Map() }
 }
 
 // Gives the key this value wherever the condition holds, in place of any that it had there.
@@ -77,9 +92,10 @@ fn VariantMap.overwrite(edit self, key: K, value: Frozen<V>?, when: Condition) f
 
   // The condition is read in the light of earlier choices, so that it makes no difference whether
   // an edit comes before a choice or after it.
-  mask = when.tree.restricted(@options.chosen)
-  tree = @tree_of(key).overwritten(mask, true, value)
-  if tree is :leaf(none) { @trees.swap_remove(key) } else { @trees[key] = tree }
+  mask = when.diagram.restricted(@options.chosen)
+  edit draft = @drafts.get_or_insert_by(key, () => :settled(Diagram<Frozen<V>?>.leaf(none)))
+  draft.overwrite(mask, marked: true, value: value)
+  if draft.is_always(none) { @drafts.swap_remove(key) }
 }
 
 // Returns each value that the key can have, with the condition under which it does. If the key can
@@ -97,8 +113,9 @@ pub fn VariantMap.lookup(self, key: K) -> Map<V?, Condition> {
     }
   }
 
+  whole = @drafts.get(key)?.diagram() else Diagram<Frozen<V>?>.leaf(none)
   var answer = Map<V?, Condition>()
-  for value, when in condition.by_value(@tree_of(key)) { answer.put(thawed(value), when) }
+  for value, mask in whole.by_value() { answer.put(thawed(value), Condition.of(mask)) }
 
   answer
 }
@@ -115,20 +132,19 @@ pub fn VariantMap.choose(self, on: [Text] = [], off: [Text] = []) -> VariantMap<
   }
 
   narrowed = @options.choose(on, off)
-  var trees = Map<K, Tree<Frozen<V>?>>()
-  for key, tree in @trees {
-    invariant every done, _ in trees { @trees.has(done) and not _rest.has(done) }
-    invariant every done, original in @trees {
-      _rest.has(done) or every c: Combination {
-        value_in(trees, done, c) == thawed(original.at(c.union(SpecMap.of(narrowed.chosen))))
-      }
+  var drafts = Map<K, Draft<Frozen<V>?>>()
+  for key, draft in @drafts {
+    invariant every done, _ in drafts { @drafts.has(done) and not _rest.has(done) }
+    invariant every _, kept in drafts { kept.tree() is not :leaf(none) }
+    invariant every done, original in @drafts {
+      _rest.has(done) or tree_in(drafts, done) == original.tree().restricted(narrowed.chosen)
     }
 
-    smaller = tree.restricted(narrowed.chosen)
-    if smaller is not :leaf(none) { trees[key] = smaller }
+    smaller = draft.diagram().restricted(narrowed.chosen)
+    if smaller.top() is not :leaf(none) { drafts[key] = :settled(smaller) }
   }
 
-  VariantMap { options: narrowed, trees }
+  VariantMap { options: narrowed, drafts }
 }
 
 // Fixes every option, with the listed ones on and all other open ones off, and returns that
@@ -144,8 +160,8 @@ pub fn VariantMap.to_map(self, on: [Text] = []) -> Map<K, V> fails OptionError {
 
   chosen = @options.choose(on, []).chosen
   var plain = Map<K, V>()
-  for key, tree in @trees {
-    if tree.get(chosen) is some(stored) { plain[key] = stored.value }
+  for key, draft in @drafts {
+    if draft.get(chosen) is some(stored) { plain[key] = stored.value }
   }
 
   plain
@@ -159,7 +175,8 @@ pub fn VariantMap.get(self, key: K, on: [Text] = []) -> V? fails OptionError {
     result == @at(key, SpecMap.of(@options.choose(on, []).chosen))
   }
 
-  thawed(@tree_of(key).get(@options.choose(on, []).chosen))
+  chosen = @options.choose(on, []).chosen
+  thawed((try @drafts.get(key)).get(chosen))
 }
 
 // Returns each key that's present in at least one combination, in no particular order.
@@ -171,8 +188,8 @@ pub fn VariantMap.keys(self) -> List<K> {
   claim result.all_distinct(key => key)
 
   // A stored tree isn't the empty one, so it differs from that somewhere.
-  prove every key, tree in @trees { @at(key, difference(tree, :leaf(none))) is not none }
-  @trees.keys()
+  prove every key, draft in @drafts { @at(key, difference(draft.tree(), :leaf(none))) is not none }
+  @drafts.keys()
 }
 
 // Returns the options that haven't been chosen yet, in the order that they were declared.
@@ -186,8 +203,6 @@ pub fn VariantMap.open_options(self) -> List<Text> {
   @options.open()
 }
 
-fn VariantMap.tree_of(self, key: K) -> Tree<Frozen<V>?> { @trees.get(key) else :leaf(none) }
-
 fn thawed<V: Copy + Owned>(stored: Frozen<V>?) -> V? {
   if stored is some(frozen) { some(frozen.value) } else { none }
 }
@@ -195,14 +210,15 @@ fn thawed<V: Copy + Owned>(stored: Frozen<V>?) -> V? {
 // The claims above are written in terms of these definitions, which are never compiled.
 
 // The map's meaning: a key's value in a combination.
-pub spec fn VariantMap.at(self, key: K, c: Combination) -> V? { value_in(@trees, key, c) }
+pub spec fn VariantMap.at(self, key: K, c: Combination) -> V? { thawed(@tree_of(key).at(c)) }
 
-spec fn value_in<K: Key + Copy + Owned, V: Key + Copy + Owned>(
-  trees: Map<K, Tree<Frozen<V>?>>,
+spec fn VariantMap.tree_of(self, key: K) -> Tree<Frozen<V>?> { tree_in(@drafts, key) }
+
+spec fn tree_in<K: Key + Copy + Owned, V: Key + Copy + Owned>(
+  drafts: Map<K, Draft<Frozen<V>?>>,
   key: K,
-  c: Combination,
-) -> V? {
-  if trees.get(key) is some(tree) { thawed(tree.at(c)) } else { none }
+) -> Tree<Frozen<V>?> {
+  if drafts.get(key) is some(draft) { draft.tree() } else { :leaf(none) }
 }
 
 // The combination with each option that this map has fixed set as it was chosen.
@@ -224,16 +240,16 @@ pub spec fn VariantMap.is_edit_of(
   }
 }
 
-// Maps with the same options and choices are `==` if they agree in every combination.
-pub proof fn equal_when_they_agree<K: Key + Copy + Owned, V: Key + Copy + Owned>(
+proof fn same_trees_when_they_agree<K: Key + Copy + Owned, V: Key + Copy + Owned>(
   a: VariantMap<K, V>,
   b: VariantMap<K, V>,
 ) {
-  require a.options == b.options
-  require every key: K, c: Combination { a.at(key, c) == b.at(key, c) }
-  claim a == b
+  spec agree = every key: K, c: Combination { a.at(key, c) == b.at(key, c) }
+  claim agree == every key: K { a.tree_of(key) == b.tree_of(key) }
 
-  prove every key: K { a.trees.get(key) == b.trees.get(key) } by {
-    is_canonical(a.tree_of(key), b.tree_of(key))
+  if agree {
+    prove every key: K { a.tree_of(key) == b.tree_of(key) } by {
+      is_canonical(a.tree_of(key), b.tree_of(key))
+    }
   }
 }
