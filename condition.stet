@@ -4,7 +4,8 @@ part terms
 
 import ./diagram { Diagram }
 import ./draft { Draft, overwritten }
-import ./lemmas { goes_by_settings, is_canonical, sides_are_settings }
+import ./lemmas { goes_by_settings, is_canonical, skips_earlier }
+import ./logic { Logic, Piece }
 import ./reading { is_name, is_phrase, reads_as_true }
 import ./tree { Combination, Tree }
 

@@ -88,9 +88,8 @@ pub fn Draft.has_same_tree(self, other: Draft<T>) -> Bool {
 fn Workspace.of(original: Diagram<T>) -> Workspace<T> {
   claim result.tree() == original.tree()
 
-  first_size = original.nodes.list.size
-  start = original.nodes.copy_with_room(first_size + 4)
-  Workspace { table: Table.of(start), root: original.root(), first_size }
+  start = Table.of(original.nodes.copy_with_room())
+  Workspace { table: start, root: original.root(), first_size: original.nodes.list.size }
 }
 
 fn Workspace.overwrite(edit self, mask: Diagram<Bool>, marked: Bool, value: T) {
@@ -137,13 +136,7 @@ fn Change.apply(self, edit into: Table<T>, id: Id, mask: Id, edit done: Map<(Id,
   if id == @leaf { return id }
   if done.get((id, mask)) is some(known) { return known }
 
-  // Each of the two is only split if it tests the earlier option.
-  (option, off, on) = match into.nodes.list[id] {
-    :fork(fork) if fork.option < test.option => (fork.option, (fork.off, mask), (fork.on, mask))
-    :fork(fork) if fork.option == test.option =>
-      (fork.option, (fork.off, test.off), (fork.on, test.on))
-    else => (test.option, (id, test.off), (id, test.on))
-  }
+  (option, off, on) = into.nodes.split_with(id, mask, test)
 
   // allow(deep-input): it goes one level deeper for each option that the two depend on.
   new_off = @apply(edit into, off.0, off.1, edit done)

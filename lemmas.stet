@@ -19,7 +19,7 @@ proof fn ignores_earlier<T: Key + Copy + Owned>(
 }
 
 // An option that comes before a tree's first test isn't tested further down.
-proof fn skips_earlier(tree: Tree<Bool>, option: Text) {
+pub proof fn skips_earlier(tree: Tree<Bool>, option: Text) {
   require tree.starts_after(option)
   claim not tree.mentions(option)
 }

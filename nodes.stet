@@ -27,11 +27,12 @@ pub fn Nodes.with_room_for(count: Size) -> Nodes<T> {
   Nodes { list }
 }
 
-pub fn Nodes.copy_with_room(self, more: Size) -> Nodes<T> {
+// Returns a copy that can take as many nodes as a typical edit adds.
+pub fn Nodes.copy_with_room(self) -> Nodes<T> {
   claim result == self
 
   var list = List<Node<T>>()
-  list.reserve(@list.size + more)
+  list.reserve(2 * @list.size + 4)
   list.extend(@list)
   Nodes { list }
 }
@@ -61,6 +62,22 @@ pub fn Nodes.get(self, root: Id, choices: Map<Text, Bool>) -> T {
       // allow(deep-input): it goes one level deeper for each option that the tree depends on.
       @get(side, choices)
     }
+  }
+}
+
+// Splits the tree at `id` and a mask, whose top is `test`, on the first option that either tests.
+// Returns that option, and the two ids on its off side and on its on side.
+pub inline fn Nodes.split_with(
+  self,
+  id: Id,
+  mask: Id,
+  test: Fork,
+) -> (Frozen<Text>, (Id, Id), (Id, Id)) {
+  match @list[id] {
+    :fork(fork) if fork.option < test.option => (fork.option, (fork.off, mask), (fork.on, mask))
+    :fork(fork) if fork.option == test.option =>
+      (fork.option, (fork.off, test.off), (fork.on, test.on))
+    else => (test.option, (id, test.off), (id, test.on))
   }
 }
 

@@ -174,7 +174,7 @@ pub fn every_call_comes_back(
   conditions: [Condition],
 ) {
   claim terminates
-  claim never panics except ["deep recursion", "deep values"]
+  claim never panics except ["deep recursion"]
 
   _ = (Parts.new(on), map.lookup(key), map.keys(), map.open_options())
   _ = edited(map, key, value, a) catch _ {}

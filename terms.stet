@@ -9,7 +9,7 @@ pub data Term { on: List<Text> = [], off: List<Text> = [] }
 // overlap, but no term, and no option in a term, could be left out.
 pub fn Condition.terms(self) -> List<Term> {
   claim terminates
-  claim never panics except ["deep recursion", "deep values"]
+  claim never panics except ["deep recursion"]
   claim every c: Combination { any_is_met(result, c) == @at(c) }
   claim every term in result {
     every option: Text {
@@ -18,7 +18,9 @@ pub fn Condition.terms(self) -> List<Term> {
   }
 
   var terms = List<Term>(), path = Term {}
-  _ = cover(self, self, edit path, edit terms)
+  (start, whole) = Logic.of(@diagram)
+  var logic = start
+  _ = cover(edit logic, whole, whole, edit path, edit terms)
   terms
 }
 
@@ -48,15 +50,17 @@ Condition is Shown {
 // and returns what they cover. This is Minato and Morreale's irredundant sum of products. The
 // tree's own paths would be simpler to list, but they'd print "a or b" as "a or (b and not a)".
 fn cover(
-  needed: Condition,
-  allowed: Condition,
+  edit logic: Logic,
+  needed: Piece,
+  allowed: Piece,
   edit path: Term,
   edit terms: List<Term>,
-) -> Condition {
-  proved require needed.implies(allowed)
+) -> Piece {
+  proved require logic.has(needed) and logic.has(allowed) and implies(needed, allowed)
   decreases options_in(needed, allowed).size()
   claim terminates
-  claim needed.implies(result) and result.implies(allowed)
+  claim logic.extends(old logic) and logic.has(result)
+  claim implies(needed, result) and implies(result, allowed)
   claim path == old path
   claim every c: Combination {
     any_is_met(terms, c) == (any_is_met(old terms, c) or (path.at(c) and result.at(c)))
@@ -71,68 +75,58 @@ fn cover(
     }
   }
 
-  if needed.diagram.top() is :leaf(false) { return needed }
-  if allowed.diagram.top() is :leaf(true) {
+  if logic.top(needed) is :leaf(false) { return needed }
+  if logic.top(allowed) is :leaf(true) {
     terms.push(path)
     return allowed
   }
 
-  // Neither is a leaf now, since only a leaf can hold everywhere or nowhere.
-  prove if needed.tree() is :leaf(true) { allowed.tree() == :leaf(true) } by {
-    is_canonical(allowed.tree(), :leaf(true))
-  }
-
-  prove if allowed.tree() is :leaf(false) { needed.tree() == :leaf(false) } by {
-    is_canonical(needed.tree(), :leaf(false))
-  }
-
-  option = first_option(needed, allowed)
-  (needed_off, needed_on) = needed.sides(option)
-  (allowed_off, allowed_on) = allowed.sides(option)
-  proof fewer_options_without(option, needed, allowed)
+  option = first_option(logic, needed, allowed)
+  (needed_off, needed_on) = logic.sides(needed, option.value)
+  (allowed_off, allowed_on) = logic.sides(allowed, option.value)
 
   // A term only names the option where the other setting isn't allowed.
-  path.on.push(option)
+  only_on = logic.unless(needed_on, allowed_off)
+  proof fewer_options_without(option.value, needed, allowed, only_on, allowed_on)
+  path.on.push(option.value)
 
   // allow(deep-input): it goes one level deeper for each option that the condition depends on.
-  covered_on = cover(needed_on.unless(allowed_off), allowed_on, edit path, edit terms)
+  covered_on = cover(edit logic, only_on, allowed_on, edit path, edit terms)
   _ = path.on.pop()
 
-  path.off.push(option)
-  covered_off = cover(needed_off.unless(allowed_on), allowed_off, edit path, edit terms)
+  only_off = logic.unless(needed_off, allowed_on)
+  proof fewer_options_without(option.value, needed, allowed, only_off, allowed_off)
+  path.off.push(option.value)
+  covered_off = cover(edit logic, only_off, allowed_off, edit path, edit terms)
   _ = path.off.pop()
 
-  rest = needed_on.unless(covered_on).or(needed_off.unless(covered_off))
-  prove rest.keeps_to(needed, allowed) and not rest.mentions(option)
-  covered_both = cover(rest, allowed_on.and(allowed_off), edit path, edit terms)
-  covered_on.and(Condition.on(option)).or(covered_off.and(Condition.off(option))).or(covered_both)
+  rest_on = logic.unless(needed_on, covered_on)
+  rest_off = logic.unless(needed_off, covered_off)
+  rest = logic.or(rest_on, rest_off)
+  allowed_both = logic.and(allowed_on, allowed_off)
+  proof fewer_options_without(option.value, needed, allowed, rest, allowed_both)
+  covered_both = cover(edit logic, rest, allowed_both, edit path, edit terms)
+
+  covered_one = logic.branch(option, covered_off, covered_on)
+  logic.or(covered_one, covered_both)
 }
 
-fn first_option(needed: Condition, allowed: Condition) -> Text {
-  match (needed.diagram.top(), allowed.diagram.top()) {
-    (:fork(a), :fork(b)) => if a.option < b.option { a.option.value } else { b.option.value }
+fn first_option(logic: Logic, needed: Piece, allowed: Piece) -> Frozen<Text> {
+  proved require logic.has(needed) and logic.has(allowed) and implies(needed, allowed)
+  proved require needed.tree != :leaf(false) and allowed.tree != :leaf(true)
+  claim never panics
+  claim needed.mentions(result.value) or allowed.mentions(result.value)
+  claim needed.tree is :split(a)
+    and allowed.tree is :split(b)
+    and result.value == if a.option < b.option { a.option } else { b.option }
+
+  // Neither is a leaf, since only a leaf can hold everywhere or nowhere.
+  proof if needed.tree is :leaf(true) { is_canonical(allowed.tree, :leaf(true)) }
+  proof if allowed.tree is :leaf(false) { is_canonical(needed.tree, :leaf(false)) }
+
+  match (logic.top(needed), logic.top(allowed)) {
+    (:fork(a), :fork(b)) => if a.option < b.option { a.option } else { b.option }
     else => panic("what's needed is always allowed, so cover has dealt with the leaves")
-  }
-}
-
-// Returns the condition with the option off, and with it on. No option in it may come earlier.
-fn Condition.sides(self, option: Str) -> (Condition, Condition) {
-  proved require if @tree() is :split(split) { option <= split.option }
-  claim every c: Combination { result.0.at(c) == @at(c.with_entry(option, false)) }
-  claim every c: Combination { result.1.at(c) == @at(c.with_entry(option, true)) }
-  claim every c: Combination {
-    @at(c) == if c.get(option) == true { result.1.at(c) } else { result.0.at(c) }
-  }
-
-  claim not result.0.mentions(option) and not result.1.mentions(option)
-
-  proof sides_are_settings(@tree(), option)
-  match @diagram.top() {
-    :fork(fork) if fork.option.value == option => (
-      Condition { diagram: Diagram.of(@diagram.nodes, fork.off) },
-      Condition { diagram: Diagram.of(@diagram.nodes, fork.on) },
-    )
-    else => (self, self)
   }
 }
 
@@ -196,9 +190,9 @@ pub spec fn any_is_met(terms: [Term], c: Combination) -> Bool {
   any term in terms { term.at(c) }
 }
 
-spec fn Condition.implies(self, other: Condition) -> Bool {
+spec fn implies(a: Piece, b: Piece) -> Bool {
   every c: Combination {
-    if @at(c) { other.at(c) }
+    if a.at(c) { b.at(c) }
   }
 }
 
@@ -209,22 +203,33 @@ spec fn tested_by(tree: Tree<Bool>) -> SpecSet<Text> {
   tested_by(split.off).union(tested_by(split.on)).with_key(split.option)
 }
 
-spec fn options_in(a: Condition, b: Condition) -> SpecSet<Text> {
+spec fn options_in(a: Piece, b: Piece) -> SpecSet<Text> {
   claim every option: Text {
     result.has(option) == (a.mentions(option) or b.mentions(option))
   }
 
-  tested_by(a.tree()).union(tested_by(b.tree()))
+  tested_by(a.tree).union(tested_by(b.tree))
 }
 
-// This is why `cover` ends: its inner calls lose one option, and gain none.
-proof fn fewer_options_without(option: Text, a: Condition, b: Condition) {
+// This is why `cover` ends: its inner calls, on x and y, lose one option and gain none.
+proof fn fewer_options_without(option: Text, a: Piece, b: Piece, x: Piece, y: Piece) {
   require a.mentions(option) or b.mentions(option)
-  claim every x: Condition, y: Condition {
-    if x.keeps_to(a, b) and y.keeps_to(a, b) and not x.mentions(option) and not y.mentions(option) {
-      options_in(x, y).size() < options_in(a, b).size()
-    }
-  } by {
-    pigeonhole(options_in(x, y).keys(), name => name, options_in(a, b).without(option).keys())
+  require x.keeps_to(a, b) and x.tree.starts_after(option)
+  require y.keeps_to(a, b) and y.tree.starts_after(option)
+  claim options_in(x, y).size() < options_in(a, b).size()
+
+  skips_earlier(x.tree, option)
+  skips_earlier(y.tree, option)
+  fewer_without(options_in(x, y), options_in(a, b), option)
+}
+
+proof fn fewer_without(few: SpecSet<Text>, all: SpecSet<Text>, option: Text) {
+  require all.has(option) and not few.has(option)
+  require every name: Text {
+    if few.has(name) { all.has(name) }
   }
+
+  claim few.size() < all.size()
+
+  pigeonhole(few.keys(), name => name, all.without(option).keys())
 }

@@ -1,0 +1,170 @@
+// Conditions that share one table, for work that takes them apart and combines the pieces again
+// and again. With a diagram for each piece, most of that work would be copying.
+
+import ./diagram { Diagram }
+import ./lemmas { sides_are_settings }
+import ./nodes { Id, Node }
+import ./table { Table }
+import ./tree { Combination, Tree, branch }
+
+pub type Logic {
+  table: Table<Bool>,
+  nowhere: Id,
+  everywhere: Id,
+
+  // The answer to each question that has come up.
+  done: Map<Question, Id> = Map(),
+}
+  claim @table.has(@nowhere, :leaf(false)) and @table.has(@everywhere, :leaf(true))
+  claim every question, made in @done { question.gives(made, @table.trees()) }
+
+// Asks for the tree at `id`, with `value` wherever the one at `mask` is `marked`.
+type Question { id: Id, mask: Id, marked: Bool, value: Bool }
+
+// One of a Logic's conditions.
+pub type Piece { id: Id, pub readonly tree: ProofOnly<Tree<Bool>> }
+
+// Returns a Logic that has this condition, and the piece that stands for it.
+pub fn Logic.of(whole: Diagram<Bool>) -> (Logic, Piece) {
+  claim result.0.has(result.1) and result.1.tree == whole.tree()
+
+  var start = Table.of(whole.nodes.copy_with_room())
+  nowhere = start.leaf(false)
+  everywhere = start.leaf(true)
+  piece = Piece { id: whole.root(), tree: proof_only(whole.tree()) }
+  (Logic { table: start, nowhere, everywhere }, piece)
+}
+
+// The node for a whole piece.
+pub fn Logic.top(self, piece: Piece) -> read Node<Bool> {
+  proved require @has(piece)
+  claim if result is :leaf(value) { piece.tree == :leaf(value) }
+  claim if result is :fork(fork) {
+    piece.tree is :split(split) and split.option == fork.option.value
+  }
+
+  @table.nodes.list[piece.id]
+}
+
+// Returns the piece with the option off, and with it on. No option in it may come earlier.
+pub fn Logic.sides(self, piece: Piece, option: Str) -> (Piece, Piece) {
+  proved require @has(piece) and if piece.tree is :split(split) { option <= split.option }
+  claim @has(result.0) and @has(result.1)
+  claim every c: Combination { result.0.at(c) == piece.at(c.with_entry(option, false)) }
+  claim every c: Combination { result.1.at(c) == piece.at(c.with_entry(option, true)) }
+  claim every c: Combination {
+    piece.at(c) == if c.get(option) == true { result.1.at(c) } else { result.0.at(c) }
+  }
+
+  claim result.0.keeps_to(piece, piece) and result.1.keeps_to(piece, piece)
+  claim result.0.tree.starts_after(option) and result.1.tree.starts_after(option)
+
+  proof sides_are_settings(piece.tree, option)
+  match @table.nodes.list[piece.id] {
+    :fork(fork) if fork.option.value == option => (@piece(fork.off), @piece(fork.on))
+    else => (piece, piece)
+  }
+}
+
+// Returns the piece that's `on` where the option is on, and `off` elsewhere.
+pub fn Logic.branch(edit self, option: Frozen<Text>, off: Piece, on: Piece) -> Piece {
+  proved require @has(off) and off.tree.starts_after(option.value)
+  proved require @has(on) and on.tree.starts_after(option.value)
+  claim @extends(old self) and @has(result)
+  claim result.tree == branch(option.value, off.tree, on.tree)
+
+  made = @table.branch(option, off.id, on.id)
+  @piece(made)
+}
+
+pub fn Logic.and(edit self, a: Piece, b: Piece) -> Piece {
+  proved require @has(a) and @has(b)
+  claim @extends(old self) and @has(result) and result.keeps_to(a, b)
+  claim every c: Combination { result.at(c) == (a.at(c) and b.at(c)) }
+
+  made = @answer(Question { id: a.id, mask: b.id, marked: false, value: false })
+  @piece(made)
+}
+
+pub fn Logic.or(edit self, a: Piece, b: Piece) -> Piece {
+  proved require @has(a) and @has(b)
+  claim @extends(old self) and @has(result) and result.keeps_to(a, b)
+  claim every c: Combination { result.at(c) == (a.at(c) or b.at(c)) }
+
+  made = @answer(Question { id: a.id, mask: b.id, marked: true, value: true })
+  @piece(made)
+}
+
+pub fn Logic.unless(edit self, a: Piece, b: Piece) -> Piece {
+  proved require @has(a) and @has(b)
+  claim @extends(old self) and @has(result) and result.keeps_to(a, b)
+  claim every c: Combination { result.at(c) == (a.at(c) and not b.at(c)) }
+
+  made = @answer(Question { id: a.id, mask: b.id, marked: true, value: false })
+  @piece(made)
+}
+
+// This is the walk that edits a draft, but with the mask in the same table.
+fn Logic.answer(edit self, question: Question) -> Id {
+  proved require question.id < @table.trees().size and question.mask < @table.trees().size
+  decreases question.id + question.mask
+  claim terminates
+  claim @table.extends(old @table) and question.gives(result, @table.trees())
+
+  leaf = if question.value { @everywhere } else { @nowhere }
+  test = match @table.nodes.list[question.mask] {
+    :leaf(only) => return if only == question.marked { leaf } else { question.id }
+    :fork(fork) => fork
+  }
+
+  if question.id == leaf { return leaf }
+  if @done.get(question) is some(known) { return known }
+
+  (option, off, on) = @table.nodes.split_with(question.id, question.mask, test)
+
+  // allow(deep-input): it goes one level deeper for each option that the two depend on.
+  new_off = @answer(Question { ..question, id: off.0, mask: off.1 })
+  new_on = @answer(Question { ..question, id: on.0, mask: on.1 })
+  made = @table.branch(option, new_off, new_on)
+  @done[question] = made
+  made
+}
+
+fn Logic.piece(self, id: Id) -> Piece {
+  proved require id < @table.trees().size
+
+  Piece { id, tree: proof_only(@table.trees()[id]) }
+}
+
+pub spec fn Logic.has(self, piece: Piece) -> Bool {
+  opaque
+
+  @table.has(piece.id, piece.tree)
+}
+
+pub spec fn Logic.extends(self, earlier: Logic) -> Bool {
+  every piece: Piece {
+    if earlier.has(piece) { @has(piece) }
+  }
+}
+
+pub spec fn Piece.at(self, c: Combination) -> Bool { @tree.at(c) }
+
+pub spec fn Piece.mentions(self, option: Str) -> Bool { @tree.mentions(option) }
+
+// Whether the piece depends only on options that `a` or `b` does, and so starts no earlier.
+pub spec fn Piece.keeps_to(self, a: Piece, b: Piece) -> Bool {
+  (every option: Text {
+    if @mentions(option) { a.mentions(option) or b.mentions(option) }
+  })
+    and every option: Text {
+      if a.tree.starts_after(option) and b.tree.starts_after(option) { @tree.starts_after(option) }
+    }
+}
+
+spec fn Question.gives(self, made: Id, trees: [Tree<Bool>]) -> Bool {
+  made < trees.size
+    and @id < trees.size
+    and @mask < trees.size
+    and trees[made] == trees[@id].overwritten(trees[@mask], @marked, @value)
+}
