@@ -73,6 +73,16 @@ pub fn Diagram.options(self) -> Set<Text> {
   options
 }
 
+// Whether the diagram tests only these options. It's much quicker than listing those that it does.
+pub fn Diagram.tests_only(self, allowed: Set<Text>) -> Bool {
+  claim result == every option: Text {
+    if @tree().mentions(option) { allowed.has(option) }
+  }
+
+  proof mentions_its_forks(self)
+  not @nodes.list.any(node => node is :fork(fork) and not allowed.has(fork.option.value))
+}
+
 // The tree that the diagram stands for, for claims.
 pub spec fn Diagram.tree(self) -> Tree<T> { @nodes.trees()[@nodes.list.size - 1] }
 
