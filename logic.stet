@@ -150,7 +150,7 @@ pub spec fn Logic.extends(self, earlier: Logic) -> Bool {
 
 pub spec fn Piece.at(self, c: Combination) -> Bool { @tree.at(c) }
 
-pub spec fn Piece.mentions(self, option: Str) -> Bool { @tree.mentions(option) }
+pub spec fn Piece.mentions(self, option: Text) -> Bool { @tree.mentions(option) }
 
 // Whether the piece depends only on options that `a` or `b` does, and so starts no earlier.
 pub spec fn Piece.keeps_to(self, a: Piece, b: Piece) -> Bool {

@@ -87,7 +87,7 @@ fn cover(
 
   // A term only names the option where the other setting isn't allowed.
   only_on = logic.unless(needed_on, allowed_off)
-  proof fewer_options_without(option.value, needed, allowed, only_on, allowed_on)
+  proof fewer_options_without(option, needed, allowed, only_on, allowed_on)
   path.on.push(option.value)
 
   // allow(deep-input): it goes one level deeper for each option that the condition depends on.
@@ -95,7 +95,7 @@ fn cover(
   _ = path.on.pop()
 
   only_off = logic.unless(needed_off, allowed_on)
-  proof fewer_options_without(option.value, needed, allowed, only_off, allowed_off)
+  proof fewer_options_without(option, needed, allowed, only_off, allowed_off)
   path.off.push(option.value)
   covered_off = cover(edit logic, only_off, allowed_off, edit path, edit terms)
   _ = path.off.pop()
@@ -104,7 +104,7 @@ fn cover(
   rest_off = logic.unless(needed_off, covered_off)
   rest = logic.or(rest_on, rest_off)
   allowed_both = logic.and(allowed_on, allowed_off)
-  proof fewer_options_without(option.value, needed, allowed, rest, allowed_both)
+  proof fewer_options_without(option, needed, allowed, rest, allowed_both)
   covered_both = cover(edit logic, rest, allowed_both, edit path, edit terms)
 
   covered_one = logic.branch(option, covered_off, covered_on)
@@ -204,6 +204,8 @@ spec fn tested_by(tree: Tree<Bool>) -> SpecSet<Text> {
 }
 
 spec fn options_in(a: Piece, b: Piece) -> SpecSet<Text> {
+  opaque
+
   claim every option: Text {
     result.has(option) == (a.mentions(option) or b.mentions(option))
   }
@@ -212,15 +214,17 @@ spec fn options_in(a: Piece, b: Piece) -> SpecSet<Text> {
 }
 
 // This is why `cover` ends: its inner calls, on x and y, lose one option and gain none.
-proof fn fewer_options_without(option: Text, a: Piece, b: Piece, x: Piece, y: Piece) {
-  require a.mentions(option) or b.mentions(option)
-  require x.keeps_to(a, b) and x.tree.starts_after(option)
-  require y.keeps_to(a, b) and y.tree.starts_after(option)
+proof fn fewer_options_without(option: Frozen<Text>, a: Piece, b: Piece, x: Piece, y: Piece) {
+  require a.mentions(option.value) or b.mentions(option.value)
+  require x.keeps_to(a, b) and x.tree.starts_after(option.value)
+  require y.keeps_to(a, b) and y.tree.starts_after(option.value)
   claim options_in(x, y).size() < options_in(a, b).size()
 
-  skips_earlier(x.tree, option)
-  skips_earlier(y.tree, option)
-  fewer_without(options_in(x, y), options_in(a, b), option)
+  skips_earlier(x.tree, option.value)
+  skips_earlier(y.tree, option.value)
+  prove options_in(a, b).has(option.value)
+  prove not options_in(x, y).has(option.value)
+  fewer_without(options_in(x, y), options_in(a, b), option.value)
 }
 
 proof fn fewer_without(few: SpecSet<Text>, all: SpecSet<Text>, option: Text) {

@@ -161,6 +161,11 @@ pub fn VariantMap.to_map(self, on: [Text] = []) -> Map<K, V> fails OptionError {
   chosen = @options.choose(on, []).chosen
   var plain = Map<K, V>()
   for key, draft in @drafts {
+    invariant every done, _ in plain { @drafts.has(done) and not _rest.has(done) }
+    invariant every done, original in @drafts {
+      _rest.has(done) or plain.get(done) == thawed(original.tree().at(SpecMap.of(chosen)))
+    }
+
     if draft.get(chosen) is some(stored) { plain[key] = stored.value }
   }
 
