@@ -16,6 +16,7 @@ test "holds ignores repeats, order and any number of other names" {
 test "conditions are equal exactly when they mean the same" (left: Formula, right: Formula) {
   means_the_same = combinations().all(on => left.is_true(on) == right.is_true(on))
   expect (left.condition() == right.condition()) == means_the_same
+  expect Set.of([left.condition()]).has(right.condition()) == means_the_same
 }
 
 test "the way that a condition was built leaves no trace" {

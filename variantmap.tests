@@ -249,3 +249,38 @@ test "a call only copies the values that it's given or returns" (
   expect copies_made_by(() => { _ = map.get(part, on) }) <= 1
   expect copies_made_by(() => { _ = map.to_map(on) }) <= map.to_map(on).size
 }
+
+// Gives key 0 its own value in each of these combinations of eight options, in turn.
+fn numbered(numbers: [Int]) -> VariantMap<Int, Int> {
+  options = List.filled_by(8, at => "{at}")
+  var map = VariantMap<Int, Int>.new(options)
+  for number in numbers {
+    settings = List.filled_by(8, at => {
+      if ((number >> at) & 1) == 1 { Condition.on(options[at]) } else { Condition.off(options[at]) }
+    })
+
+    map.insert(0, number, Condition.all_of(settings))
+  }
+
+  map
+}
+
+// Four options are too few for the model's keys to be left open between edits, as these are.
+test "a large key shows no trace of the order of its edits" {
+  numbers = List.filled_by(each(100, 150, 256), number => number)
+  (up, down) = (numbered(numbers), numbered(numbers.reversed()))
+  expect up.drafts[0] is :open(_)
+  expect up == down and up != numbered(numbers[1..])
+  expect up.lookup(0) == down.lookup(0)
+  expect up.choose(on: ["3"]) == down.choose(on: ["3"])
+  expect up.to_map(["0", "2"]) == Map.of_pairs([(0, 5)])
+}
+
+test "a copy of a large key is edited alone, and can be removed without a trace" {
+  original = numbered(List.filled_by(256, number => number))
+  var map = copy original
+  map.remove(0, Condition.on("0"))
+  expect map.get(0, ["0"]) is none and original.get(0, ["0"]) == 1
+  map.remove(0, Condition.off("0"))
+  expect map.keys().is_empty() and map == numbered([]) and map != original and original != map
+}

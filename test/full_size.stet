@@ -101,8 +101,8 @@ fn a_large_catalog() {
   }
 }
 
-// If every option always matters, nothing can be merged, and the tree has a million leaves.
-fn the_largest_tree() {
+// Every option always matters here, so the formula is as long as one can be.
+fn the_longest_formula() {
   options = option_names(option_count)
   var is_odd = Condition.impossible(), map = VariantMap<Int, Int>.new(options)
   for option in options {
@@ -127,7 +127,7 @@ fn the_largest_tree() {
   }
 }
 
-// The work follows the size of the trees, and not the number of combinations.
+// The work follows the size of the diagrams, and not the number of combinations.
 fn a_thousand_options() {
   options = option_names(1000)
   var map = VariantMap<Int, Int>.new(options)
@@ -146,6 +146,6 @@ fn a_thousand_options() {
 
 fn main() {
   a_large_catalog()
-  the_largest_tree()
+  the_longest_formula()
   a_thousand_options()
 }
