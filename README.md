@@ -59,13 +59,27 @@ Keys and values can be of any owned type that can be copied and be a Map's key. 
 Conditions are `==` if they mean the same, however they were built.
 
 ## Size and speed
-Each key keeps a decision tree that tests options in the order of their names, and only where they make a difference. The cost of an edit or a lookup follows the size of those trees, and not the number of combinations. With twenty options and 20,000 keys of five edits each, we measured 2 to 3 µs for an edit and 10 to 30 µs for a lookup. An inserted value is stored once, and shared by its leaves and by smaller maps.
+Each key keeps a decision tree that tests options in the order of their names, and only where they make a difference. Branches that are alike are stored once, and so is each inserted value, which smaller maps share. Conditions are kept in the same way. So the cost of a call follows the number of different branches, and not the number of combinations. A key that gets one edit under each of twenty single options has at most 231, whatever the options are called and whatever order the edits come in.
 
-A tree can double with each option that matters to its key. If all twenty matter everywhere, it has a million leaves and takes about 100 MB, and an edit or a lookup takes about a third of a second. If those leaves all differ, a lookup takes about 3 seconds and up to 2 GB. Nothing limits this, so many such keys, or one with more options, can use up your memory.
+We measured these with twenty options. An edit's time includes building its condition, and the memory is the whole program's peak.
 
-**Name an option so that it sorts before those that it overrides.** Say that twenty inserts each give one key a new value under one option. If each option sorts before the one it overrides, the tree has 21 leaves. If each sorts after it, the tree has a million.
+| Keys | What each one gets | An edit | A lookup | Memory |
+|-|-|-|-|-|
+| 20,000 | Five edits, each under one option | 0.5 µs | 2 µs | 15 MB |
+| 20,000 | Five edits, each under three options | 3 µs | 16 µs | 41 MB |
+| 2,000 | Twenty colours, from o01 up to o20 | 12 µs | 75 µs | 14 MB |
+| 2,000 | The same, from o20 down to o01 | 0.5 µs | 17 µs | 5 MB |
+| 200 | Twenty values, each under three options | 30 µs | 0.8 ms | 25 MB |
+| 1 | A value for each combination of 14 options | 12 µs | 30 ms | 28 MB |
+| 1 | A value for each combination of all twenty | 30 µs | 5 s | 2.1 GB |
 
-`terms` and printing can cost far more than the tree. With twenty options, a condition can have half a million terms, which take seconds to list. With more, even a small tree can be slow: one over sixty options took 9 seconds and 800 MB for 61 terms. `holds` and `options` don't have this cost.
+**Some keys are still large.** Nothing limits them, so many such keys, or one with more options, can use up your memory.
+- A key with a different value in every combination has nothing to share, and doubles with each option. One whose values follow no pattern shares little.
+- A key can double with each pair of options that act together, if the pairs interleave in the order of names. Ten inserts under "o01 and o11", "o02 and o12" and so on make about 2,000 branches, and a lookup then takes a millisecond.
+
+**Join many conditions with `all_of` or `any_of`.** Each `and` or `or` copies its condition, so joining 3,000 exact combinations one at a time takes 0.6 seconds, where `any_of` takes 14 ms.
+
+**`terms` and printing are only meant to be quick up to about twenty options.** There a short formula prints quickly, but a condition can have half a million terms, which take up to a few seconds and 500 MB to list. With more options even a short formula can be slow: one over sixty took 14 seconds and about 3 GB for twenty terms. `holds` and `options` don't have this cost.
 
 ## What's proved
 Of a map:
@@ -85,14 +99,15 @@ Of a condition, with any number of options:
 - It holds exactly where one of its `terms` is met.
 - Its printed formula is true exactly where it holds, whatever its options are called, so different conditions never print alike. reading.stet defines how a formula is read.
 
-Of both, every call in the tables ends, and doesn't panic unless it runs out of memory or stack. Nothing is proved about how long it takes.
+Of both, no key or condition stores the same branch twice. Every call in the tables ends, as does `==`, and doesn't panic unless it runs out of memory or stack. Nothing is proved about how much time or memory a call takes.
 
-The laws are in proved.stet, and the rest are claims on the functions. A map's proofs are checked for Int values, with Text keys for the laws, and Text or Int keys for each call.
+The laws are in proved.stet, and the rest are claims on the functions. They speak of the plain trees in tree.stet, which the code that shares branches is proved to agree with. A map's proofs are checked for Text keys and Int values, and for the other types that the demo and the scripts give each call.
 
 ## What's only tested
 - That `terms` has nothing to spare: no term, and no option in a term, could be left out.
 - That a printed formula is just those terms, and so names no needless option, and where it puts its parentheses, quotes and `and`s.
 - That `open_options` keeps the order in which the options were declared, and the wording of errors.
+- That twenty single-option edits, and conditions on how many options are on, are cheap in any order, and that replaced branches don't pile up.
 - That a call only copies the values that it's given or returns.
 
-The tests compare the package with a plain model that replays the edits in every combination of four options, and try terms and printing on generated conditions over twenty. test/full_size.stet runs a large catalog and the largest tree with twenty options, and one condition with a thousand.
+The tests compare the package with a plain model that replays the edits in every combination of four options, and try terms and printing on generated conditions over twenty. test/full_size.stet runs a large catalog and the longest formula with twenty options, and one condition with a thousand. test/paint_colours.stet holds six catalogs to 3 seconds and 200 MB each.
