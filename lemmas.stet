@@ -66,7 +66,6 @@ pub proof fn ignores_other_choices<T: Key + Copy + Owned>(tree: Tree<T>, chosen:
   claim tree.restricted(chosen) == tree
 
   if tree is :split(split) {
-    prove tree.mentions(split.option)
     ignores_other_choices(split.off, chosen)
     ignores_other_choices(split.on, chosen)
   }

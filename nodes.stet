@@ -130,6 +130,4 @@ pub proof fn has_each_test<T: Key + Copy + Owned>(all: Nodes<T>, id: Id, option:
 pub proof fn equal_when_trees_are<T: Key + Copy + Owned>(a: Nodes<T>, b: Nodes<T>) {
   require a.trees() == b.trees()
   claim a == b
-
-  prove every id in 0..a.list.size { a.list[id] == b.list[id] }
 }

@@ -15,6 +15,7 @@ pub type Parts = VariantMap<Text, Int>
 pub proof fn conditions_are_equal_when_they_mean_the_same(a: Condition, b: Condition) {
   claim (a == b) == every c: Combination { a.at(c) == b.at(c) }
 
+  // A tree has just one diagram, and a meaning has just one tree.
   equal_when_trees_are(a.diagram, b.diagram)
   if every c: Combination { a.at(c) == b.at(c) } { is_canonical(a.tree(), b.tree()) }
 }

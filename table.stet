@@ -49,7 +49,6 @@ fn Table.find(edit self, node: Node<T>) -> Id? {
     for id in @index.size..@nodes.list.size {
       invariant @nodes == old @nodes and @index.keys() == @nodes.list[..id]
 
-      prove every earlier in 0..id { @nodes.list[earlier] != @nodes.list[id] }
       @index.add(@nodes.list[id])
     }
 

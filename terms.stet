@@ -220,10 +220,8 @@ proof fn fewer_options_without(option: Frozen<Text>, a: Piece, b: Piece, x: Piec
   require y.keeps_to(a, b) and y.tree.starts_after(option.value)
   claim options_in(x, y).size() < options_in(a, b).size()
 
-  skips_earlier(x.tree, option.value)
-  skips_earlier(y.tree, option.value)
-  prove options_in(a, b).has(option.value)
-  prove not options_in(x, y).has(option.value)
+  skips_earlier(x.tree, option.value)  // So x doesn't depend on the option,
+  skips_earlier(y.tree, option.value)  // and nor does y.
   fewer_without(options_in(x, y), options_in(a, b), option.value)
 }
 
