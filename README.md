@@ -52,6 +52,7 @@ Keys and values can be of any owned type that can be copied and be a Map's key. 
 | `Condition.always()`, `Condition.impossible()` | Holds everywhere, or nowhere. |
 | `a.and(b)`, `a.or(b)`, `a.unless(b)`, `a.negated()` | Combines conditions. |
 | `Condition.all_of(list)`, `Condition.any_of(list)` | Combines any number of them. |
+| `Condition.exactly_one_of(options)`, `Condition.at_most_one_of(options)` | Limits how many of these options are on. A name that's repeated counts once. |
 | `holds(on)` | Says whether it holds when just those options are on. It can't tell that a name is misspelled or contradicts a choice, so use the map's `get` for outside input. |
 | `options()` | Lists the options that make a difference to it. |
 | `terms()` | Lists the ways to meet it, each as a `Term { on, off }`. They may overlap, but have nothing to spare. It prints as these, too. |

@@ -111,6 +111,33 @@ pub fn Condition.any_of(conditions: [Condition]) -> Condition {
   Condition { diagram: either.diagram() }
 }
 
+// Holds where no two of the options are on. A name that's repeated counts once.
+pub fn Condition.at_most_one_of(options: [Text]) -> Condition {
+  claim every c: Combination { result.at(c) == has_at_most_one(c, options) }
+
+  var one_or_more = Condition.impossible(), two_or_more = Condition.impossible()
+  for at, option in options {
+    invariant every c: Combination { one_or_more.at(c) == has_any(c, options[..at]) }
+    invariant every c: Combination { two_or_more.at(c) != has_at_most_one(c, options[..at]) }
+
+    if options[..at].has(option) { continue }
+    two_or_more = two_or_more.or(one_or_more.and(Condition.on(option)))
+    one_or_more = one_or_more.or(Condition.on(option))
+  }
+
+  two_or_more.negated()
+}
+
+// Holds where one of the options is on, and the rest are off. A name that's repeated counts once.
+pub fn Condition.exactly_one_of(options: [Text]) -> Condition {
+  claim every c: Combination {
+    result.at(c) == (has_any(c, options) and has_at_most_one(c, options))
+  }
+
+  Condition.any_of(options.map(option => Condition.on(option)))
+    .and(Condition.at_most_one_of(options))
+}
+
 // Whether the condition holds when the listed options are on, and all others are off.
 pub fn Condition.holds(self, on: [Text]) -> Bool {
   claim every c: Combination {
@@ -152,4 +179,16 @@ pub spec fn Condition.keeps_to(self, a: Condition, b: Condition) -> Bool {
 // Whether the listed options are the ones that are on in the combination.
 pub spec fn has_just(c: Combination, on: [Text]) -> Bool {
   every option: Text { (c.get(option) == true) == on.has(option) }
+}
+
+pub spec fn has_any(c: Combination, options: [Text]) -> Bool {
+  any option in options { c.get(option) == true }
+}
+
+pub spec fn has_at_most_one(c: Combination, options: [Text]) -> Bool {
+  every a in options {
+    every b in options {
+      if c.get(a) == true and c.get(b) == true { a == b }
+    }
+  }
 }

@@ -31,6 +31,15 @@ test "the way that a condition was built leaves no trace" {
 
 expect Condition.all_of([]) == Condition.always()
 expect Condition.any_of([]) == Condition.impossible()
+expect Condition.exactly_one_of([]) == Condition.impossible()
+expect Condition.at_most_one_of([]) == Condition.always()
+
+test "an option that's repeated in a group counts once" {
+  expect Condition.exactly_one_of(["a", "a"]) == Condition.on("a")
+  expect Condition.at_most_one_of(["a", "a"]) == Condition.always()
+  expect "{Condition.exactly_one_of(["b", "a", "b"])}" == "(a and not b) or (b and not a)"
+  expect "{Condition.at_most_one_of(["b", "a", "b"])}" == "not a or not b"
+}
 
 fn is_met(term: Term, on: [Text]) -> Bool {
   term.on.all(option => on.has(option)) and not term.off.any(option => on.has(option))

@@ -15,6 +15,8 @@ pub type Formula =
   | just_first(Formula, Formula)
   | all_of(List<Formula>)
   | any_of(List<Formula>)
+  | exactly_one_of(List<Option>)
+  | at_most_one_of(List<Option>)
   | truth_table(u16)  // This has a bit for each combination, so it can be any condition at all.
 
 pub fn names() -> List<Text> { Option.all.map(option => Text(option.name)) }
@@ -45,6 +47,8 @@ pub fn Formula.is_true(self, on: [Text]) -> Bool {
     :just_first(left, right) => left.is_true(on) and not right.is_true(on)
     :all_of(parts) => parts.all(part => part.is_true(on))
     :any_of(parts) => parts.any(part => part.is_true(on))
+    :exactly_one_of(options) => count_on(options, on) == 1
+    :at_most_one_of(options) => count_on(options, on) <= 1
     :truth_table(bits) => has_bit(bits, on)
   }
 }
@@ -62,9 +66,15 @@ pub fn Formula.condition(self) -> Condition {
     :just_first(left, right) => left.condition().unless(right.condition())
     :all_of(parts) => Condition.all_of(parts.map(part => part.condition()))
     :any_of(parts) => Condition.any_of(parts.map(part => part.condition()))
+    :exactly_one_of(options) => Condition.exactly_one_of(options.map(option => Text(option.name)))
+    :at_most_one_of(options) => Condition.at_most_one_of(options.map(option => Text(option.name)))
     :truth_table(bits) =>
       Condition.any_of(combinations().filter(on => has_bit(bits, on)).map(on => exactly(on)))
   }
+}
+
+fn count_on(options: [Option], on: [Text]) -> Int {
+  Option.all.count(option => options.has(option) and on.has(option.name))
 }
 
 fn has_bit(bits: u16, on: [Text]) -> Bool {

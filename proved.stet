@@ -186,6 +186,7 @@ pub fn every_call_comes_back(
   _ = (Condition.always(), Condition.impossible(), Condition.on(key), Condition.off(key))
   _ = (a.and(b), a.or(b), a.unless(b), a.negated())
   _ = (Condition.all_of(conditions), Condition.any_of(conditions))
+  _ = (Condition.exactly_one_of(on), Condition.at_most_one_of(on))
   _ = (a.holds(on), a.options(), a.terms(), a.text())
   _ = (map == other_map, a == b)
 }
