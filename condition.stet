@@ -4,7 +4,7 @@ part terms
 
 import ./diagram { Diagram }
 import ./draft { Draft, overwritten }
-import ./lemmas { goes_by_settings, is_canonical, skips_earlier }
+import ./lemmas { difference, goes_by_settings, is_canonical, skips_earlier }
 import ./logic { Logic, Piece }
 import ./reading { is_name, is_phrase, reads_as_true }
 import ./tree { Combination, Tree }
@@ -136,6 +136,23 @@ pub fn Condition.exactly_one_of(options: [Text]) -> Condition {
 
   Condition.any_of(options.map(option => Condition.on(option)))
     .and(Condition.at_most_one_of(options))
+}
+
+// Returns the condition that's left when some options are fixed.
+internal fn Condition.restricted(self, chosen: Map<Text, Bool>) -> Condition {
+  claim every c: Combination { result.at(c) == @at(c.union(SpecMap.of(chosen))) }
+  claim every option: Text {
+    if result.mentions(option) { @mentions(option) and not chosen.has(option) }
+  }
+
+  Condition { diagram: @diagram.restricted(chosen) }
+}
+
+internal fn Condition.is_possible(self) -> Bool {
+  claim result == any c: Combination { @at(c) }
+
+  prove if @tree() != :leaf(false) { @at(difference(@tree(), :leaf(false))) }
+  @diagram.top() is not :leaf(false)
 }
 
 // Whether the condition holds when the listed options are on, and all others are off.

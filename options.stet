@@ -4,14 +4,22 @@ import ./condition { Condition }
 
 pub type Options { pub readonly names: Set<Text>, pub readonly chosen: Map<Text, Bool> }
 
-// An option is contradicted if it would have to be both on and off.
-pub type OptionError = unknown(Text) | contradicted(Text)
+pub type OptionError =
+  | unknown(Text)
+  | contradicted(Text)     // The option would have to be both on and off.
+  | forbidden(List<Text>)  // These rules stand in the way, in the order that they were added.
+  | name_taken(Text)       // The map already has a rule with this name.
 
 OptionError is Shown {
   fn text(self) -> Text {
     match self {
       :unknown(option) => "there's no option called \"{option}\""
       :contradicted(option) => "the option \"{option}\" can't be both on and off"
+      :forbidden(rules) => {
+        noun = if rules.size == 1 { "rule" } else { "rules" }
+        "that's forbidden by the {noun} {rules.map(rule => "\"{rule}\"").join(" and ")}"
+      }
+      :name_taken(rule) => "there's already a rule called \"{rule}\""
     }
   }
 }
@@ -43,6 +51,7 @@ fn Options.set_all(edit self, options: [Text], is_on: Bool) fails OptionError {
     options.has(option) and (old @chosen).get(option) == some(not is_on)
   }
 
+  claim if fails error { error is :unknown(_) | :contradicted(_) }
   claim identical(@names, old @names)
   claim if succeeds {
     every option: Text {
@@ -91,6 +100,7 @@ pub spec fn Options.is_fault_of_choice(self, error: OptionError, on: [Text], off
     :unknown(option) => (on.has(option) or off.has(option)) and not @names.has(option)
     :contradicted(option) => (on.has(option) or @chosen.get(option) == true)
       and (off.has(option) or @chosen.get(option) == false)
+    :forbidden(_) | :name_taken(_) => false
   }
 }
 

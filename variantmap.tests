@@ -200,6 +200,9 @@ test "a stored none isn't mistaken for absence" {
 
 expect "{OptionError.unknown("sunrof")}" == `there's no option called "sunrof"`
 expect "{OptionError.contradicted("sport")}" == `the option "sport" can't be both on and off`
+expect "{OptionError.forbidden(["paint"])}" == `that's forbidden by the rule "paint"`
+expect "{OptionError.forbidden(["b", "a"])}" == `that's forbidden by the rules "b" and "a"`
+expect "{OptionError.name_taken("paint")}" == `there's already a rule called "paint"`
 
 test "an option that's declared twice counts once" {
   expect VariantMap<Int, Int>.new(["b", "a", "b"]).open_options() == ["b", "a"]

@@ -1,0 +1,44 @@
+import ./model { Formula, combinations }
+
+fn leave_a_combination(formulas: [Formula]) -> Bool {
+  combinations().any(on => formulas.all(formula => formula.is_true(on)))
+}
+
+// Each rule is named after its position, and one that's refused is left out.
+test "a rule is refused just if it leaves nothing, and names a conflict with no rule to spare" (
+  formulas: List<Formula>,
+) {
+  var rules = Rules.new(), kept = List<Formula>()
+  for formula in formulas {
+    all = kept + [formula]
+    rules = rules.and("{kept.size}", formula.condition()) catch error {
+      :forbidden(names) = error else fail error
+      positions = names.filter_map(name => name.to_int())
+      expect positions.is_sorted() and positions.last() == kept.size
+      named = positions.map(at => all[at])
+      expect not leave_a_combination(named)
+      for at, _ in named { expect leave_a_combination(named[..at] + named[at + 1..]) }
+      continue
+    }
+
+    kept = all
+    expect leave_a_combination(kept)
+    for on in combinations() {
+      expect rules.allowed.holds(on) == kept.all(rule => rule.is_true(on))
+    }
+  }
+}
+
+test "of two rules that say the same, a conflict names just one" {
+  a = Condition.on("a")
+  rules = Rules.new().and("one", a).and("other", Condition.on("b")).and("two", a)
+  expect rules.and("three", a.negated()) fails :forbidden(["one", "three"])
+  expect rules.restricted(Map.of_pairs([("a", false)])) fails :forbidden(["one"])
+}
+
+test "a combination is refused for the first rule that it breaks" {
+  rules = Rules.new().and("z", Condition.on("b")).and("y", Condition.on("a"))
+  expect rules.check(Map()) fails :forbidden(["z"])
+  expect rules.check(Map.of_pairs([("b", true)])) fails :forbidden(["y"])
+  rules.check(Map.of_pairs([("a", true), ("b", true)]))
+}
