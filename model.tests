@@ -139,3 +139,62 @@ pub fn Choices.made_in(self, map: VariantMap<Part, Finish>) -> VariantMap<Part, 
 pub fn Choices.applied_to(self, on: [Text]) -> List<Text> {
   @set_to(true) + @set_to(none).filter(option => on.has(option))
 }
+
+pub type RuleName = engine | paint | towing | battery | cheap | fuel
+
+// Any call that changes a map, or narrows it.
+pub type Step = change(Edit) | rule(RuleName, Formula) | choice(Option, Bool)
+
+pub fn Step.taken_in(self, take map: VariantMap<Part, Finish>) -> VariantMap<Part, Finish> {
+  match self {
+    :change(change) => edited(map, [change])
+    :rule(name, when) => {
+      map.add_rule(name.name, when.condition())
+      map
+    }
+    :choice(option, true) => map.choose(on: [option.name])
+    :choice(option, false) => map.choose(off: [option.name])
+  }
+}
+
+// The steps that a map has accepted, from which the model works out every answer.
+pub data History {
+  edits: List<Edit> = [],
+  rules: List<(RuleName, Formula)> = [],
+  choices: Choices = Choices { settings: [none; 4] },
+}
+
+pub fn History.and(self, step: Step) -> History {
+  var longer = self
+  match step {
+    :change(change) => longer.edits.push(change)
+    :rule(name, when) => longer.rules.push((name, when))
+    :choice(option, is_on) => longer.choices.settings[Int(option)] = is_on
+  }
+
+  longer
+}
+
+pub fn History.broken_rules(self, on: [Text]) -> List<Text> {
+  @rules.filter(((_, when)) => not when.is_true(on)).map(((name, _)) => Text(name.name))
+}
+
+// The combinations that agree with the choices, whether or not they meet the rules.
+pub fn History.candidates(self) -> List<List<Text>> {
+  combinations().filter(on => Set.of(on) == Set.of(@choices.applied_to(on)))
+}
+
+pub fn History.allowed(self) -> List<List<Text>> {
+  @candidates().filter(on => @broken_rules(on).is_empty())
+}
+
+// Takes each step in a real map, and passes over those that it refuses.
+pub fn after(steps: [Step]) -> (VariantMap<Part, Finish>, History) {
+  var map = built([]), history = History {}
+  for step in steps {
+    map = step.taken_in(map) catch _ { continue }
+    history = history.and(step)
+  }
+
+  (map, history)
+}

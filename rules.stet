@@ -61,3 +61,7 @@ fn conflict(rules: [Rule]) -> List<Rule> {
 pub spec fn meets_all(c: Combination, rules: [Rule]) -> Bool {
   every rule in rules { rule.when.at(c) }
 }
+
+pub spec fn Rules.mentions(self, option: Text) -> Bool {
+  @allowed.mentions(option) or any rule in @list { rule.when.mentions(option) }
+}

@@ -1,4 +1,4 @@
-// One map that stands for every combination of a set of options.
+// One map that stands for every combination of a set of options that its rules allow.
 
 pub module
 
@@ -7,20 +7,27 @@ import ./diagram { Diagram }
 import ./draft { Draft }
 import ./lemmas { difference, is_canonical }
 import ./options { Options }
+import ./rules { Rules }
 import ./tree { Combination, Tree }
 
 pub type Condition = condition.Condition
 pub type Term = condition.Term
 pub type OptionError = options.OptionError
 
-// Two maps are `==` exactly when they have the same options, the same choices, and the same entries
-// in every combination.
+// Two maps are `==` exactly when they have the same options, the same choices, the same allowed
+// combinations, and the same entries in each of those.
 pub type VariantMap<K: Key + Copy + Owned, V: Key + Copy + Owned> {
   internal readonly options: Options,
+  internal readonly rules: Rules,
 
   // A value is Frozen so that edits and smaller maps can share it.
   drafts: Map<K, Draft<Frozen<V>?>>,
 }
+  // A forbidden combination has no entries, so it can't show in `keys` or `==`.
+  claim every _, draft in @drafts {
+    every c: Combination { @rules.allowed.at(c) or draft.tree().at(c) is none }
+  }
+
   // A key that's absent from every combination isn't stored.
   claim every _, draft in @drafts { draft.tree() is not :leaf(none) }
 
@@ -31,14 +38,23 @@ pub type VariantMap<K: Key + Copy + Owned, V: Key + Copy + Owned> {
     }
   }
 
+  // Nor does a rule, and each option that a rule depends on was declared.
+  claim every option: Text {
+    if @rules.mentions(option) {
+      @options.names.has(option) and not @options.chosen.has(option)
+    }
+  }
+
 VariantMap<K, V> is Equal {
   fn equals(self, other: Self) -> Bool {
     claim result
       == (@options == other.options
+        and @rules.allowed == other.rules.allowed
         and every key: K, c: Combination { @at(key, c) == other.at(key, c) })
 
     proof same_trees_when_they_agree(self, other)
     @options == other.options
+      and @rules.allowed == other.rules.allowed
       and other.drafts.all((key, _) => @drafts.has(key))
       and @drafts.all(
         (key, ours) => other.drafts.get(key) is some(theirs) and ours.has_same_tree(theirs)
@@ -50,9 +66,20 @@ VariantMap<K, V> is Equal {
 pub fn VariantMap.new(option_names: [Text]) -> VariantMap<K, V> {
   claim every key: K, c: Combination { result.at(key, c) is none }
   claim every option: Text { result.options.names.has(option) == option_names.has(option) }
-  claim result.options.chosen.is_empty()
+  claim result.options.chosen.is_empty() and result.rules.list.is_empty()
 
-  VariantMap { options: Options.new(option_names), drafts: Map() }
+  VariantMap { options: Options.new(option_names), rules: Rules.new(), drafts: Map() }
+}
+
+// Forbids the combinations in which the condition doesn't hold.
+pub fn VariantMap.add_rule(edit self, name: Str, when: Condition) fails OptionError {
+  if @rules.has(name) { fail :name_taken(name) }
+  @options.check_known(when)
+
+  rule = when.restricted(@options.chosen)
+  @rules = @rules.and(name, rule)
+  for _, edit draft in @drafts { draft.overwrite(rule.diagram, marked: false, value: none) }
+  @drafts.retain((_, draft) => not draft.is_always(none))
 }
 
 // Gives the key this value wherever the condition holds, in place of any that it had there.
@@ -92,9 +119,9 @@ fn VariantMap.overwrite(edit self, key: K, value: Frozen<V>?, when: Condition) f
 
   // The condition is read in the light of earlier choices, so that it makes no difference whether
   // an edit comes before a choice or after it.
-  mask = when.diagram.restricted(@options.chosen)
+  mask = @rules.allowed.and(when.restricted(@options.chosen))
   edit draft = @drafts.get_or_insert_by(key, () => :settled(Diagram<Frozen<V>?>.leaf(none)))
-  draft.overwrite(mask, marked: true, value: value)
+  draft.overwrite(mask.diagram, marked: true, value: value)
   if draft.is_always(none) { @drafts.swap_remove(key) }
 }
 
@@ -115,7 +142,10 @@ pub fn VariantMap.lookup(self, key: K) -> Map<V?, Condition> {
 
   whole = @drafts.get(key)?.diagram() else Diagram<Frozen<V>?>.leaf(none)
   var answer = Map<V?, Condition>()
-  for value, mask in whole.by_value() { answer.put(thawed(value), Condition.of(mask)) }
+  for value, mask in whole.by_value() {
+    when = @rules.allowed.and(Condition.of(mask))
+    if when.is_possible() { answer.put(thawed(value), when) }
+  }
 
   answer
 }
@@ -132,6 +162,7 @@ pub fn VariantMap.choose(self, on: [Text] = [], off: [Text] = []) -> VariantMap<
   }
 
   narrowed = @options.choose(on, off)
+  rules = @rules.restricted(narrowed.chosen)
   var drafts = Map<K, Draft<Frozen<V>?>>()
   for key, draft in @drafts {
     invariant every done, _ in drafts { @drafts.has(done) and not _rest.has(done) }
@@ -144,7 +175,7 @@ pub fn VariantMap.choose(self, on: [Text] = [], off: [Text] = []) -> VariantMap<
     if smaller.top() is not :leaf(none) { drafts[key] = :settled(smaller) }
   }
 
-  VariantMap { options: narrowed, drafts }
+  VariantMap { options: narrowed, rules, drafts }
 }
 
 // Fixes every option, with the listed ones on and all other open ones off, and returns that
@@ -159,6 +190,7 @@ pub fn VariantMap.to_map(self, on: [Text] = []) -> Map<K, V> fails OptionError {
   }
 
   chosen = @options.choose(on, []).chosen
+  @rules.check(chosen)
   var plain = Map<K, V>()
   for key, draft in @drafts {
     invariant every done, _ in plain { @drafts.has(done) and not _rest.has(done) }
@@ -181,6 +213,7 @@ pub fn VariantMap.get(self, key: K, on: [Text] = []) -> V? fails OptionError {
   }
 
   chosen = @options.choose(on, []).chosen
+  @rules.check(chosen)
   thawed((try @drafts.get(key)).get(chosen))
 }
 
@@ -208,6 +241,18 @@ pub fn VariantMap.open_options(self) -> List<Text> {
   @options.open()
 }
 
+// Returns the condition on the open options that the allowed combinations meet.
+pub fn VariantMap.allowed(self) -> Condition {
+  claim every c: Combination { result.at(c) == @allows(c) }
+  claim every option: Text {
+    if result.mentions(option) {
+      @options.names.has(option) and not @options.chosen.has(option)
+    }
+  }
+
+  @rules.allowed
+}
+
 fn thawed<V: Copy + Owned>(stored: Frozen<V>?) -> V? {
   if stored is some(frozen) { some(frozen.value) } else { none }
 }
@@ -216,6 +261,9 @@ fn thawed<V: Copy + Owned>(stored: Frozen<V>?) -> V? {
 
 // The map's meaning: a key's value in a combination.
 pub spec fn VariantMap.at(self, key: K, c: Combination) -> V? { thawed(@tree_of(key).at(c)) }
+
+// Whether a combination, with the map's choices in it, meets all of the map's rules.
+pub spec fn VariantMap.allows(self, c: Combination) -> Bool { @rules.allowed.at(c) }
 
 spec fn VariantMap.tree_of(self, key: K) -> Tree<Frozen<V>?> { tree_in(@drafts, key) }
 
@@ -231,7 +279,8 @@ pub spec fn VariantMap.with_choices(self, c: Combination) -> Combination {
   c.union(SpecMap.of(@options.chosen))
 }
 
-// Whether this map is `before`, except that `key` has `value` wherever the condition holds.
+// Whether this map is `before`, except that `key` has `value` in each allowed combination where the
+// condition holds.
 pub spec fn VariantMap.is_edit_of(
   self,
   before: VariantMap<K, V>,
@@ -239,10 +288,16 @@ pub spec fn VariantMap.is_edit_of(
   value: V?,
   when: Condition,
 ) -> Bool {
-  identical(@options, before.options) and every other: K, c: Combination {
-    @at(other, c)
-      == if other == key and when.at(@with_choices(c)) { value } else { before.at(other, c) }
-  }
+  identical(@options, before.options)
+    and identical(@rules, before.rules)
+    and every other: K, c: Combination {
+      @at(other, c)
+        == if other == key and @allows(c) and when.at(@with_choices(c)) {
+          value
+        } else {
+          before.at(other, c)
+        }
+    }
 }
 
 proof fn same_trees_when_they_agree<K: Key + Copy + Owned, V: Key + Copy + Owned>(
