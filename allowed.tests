@@ -23,6 +23,14 @@ test "a map's allowed combinations are a condition on its open options" (steps: 
   expect map.allowed().options().all(option => map.open_options().has(option))
 }
 
+test "an open option is forced just if each allowed combination sets it alike" (steps: List<Step>) {
+  (map, history) = after(steps)
+  (open, allowed) = (history.choices.set_to(none), history.allowed())
+  expect map.open_options() == open
+  expect map.forced_on() == open.filter(option => allowed.all(on => on.has(option)))
+  expect map.forced_off() == open.filter(option => not allowed.any(on => on.has(option)))
+}
+
 test "keys and lookups give just what's in the allowed combinations" (steps: List<Step>) {
   (map, history) = after(steps)
   for part in Part.all {

@@ -137,6 +137,11 @@ fn edited(take map: Parts, key: Text, value: Int?, when: Condition) -> Parts {
   map
 }
 
+fn ruled(take map: Parts, name: Text, when: Condition) -> Parts {
+  map.add_rule(name, when)
+  map
+}
+
 // Makes the same choice and the same edit in both orders, and compares the maps.
 pub fn choosing_and_editing_commute(
   map: Parts,
@@ -178,6 +183,8 @@ pub fn every_call_comes_back(
   claim never panics except ["deep recursion"]
 
   _ = (Parts.new(on), map.lookup(key), map.keys(), map.open_options())
+  _ = (map.allowed(), map.forced_on(), map.forced_off())
+  _ = ruled(map, key, a) catch _ {}
   _ = edited(map, key, value, a) catch _ {}
   _ = map.choose(on, off) catch _ {}
   _ = map.to_map(on) catch _ {}

@@ -253,6 +253,22 @@ pub fn VariantMap.allowed(self) -> Condition {
   @rules.allowed
 }
 
+// Returns the open options that are on in every allowed combination, in the order declared.
+pub fn VariantMap.forced_on(self) -> List<Text> {
+  claim every option: Text { result.has(option) == @forces(option, true) }
+  claim result.all_distinct(option => option)
+
+  @open_options().filter(option => not @rules.allowed.and(Condition.off(option)).is_possible())
+}
+
+// Returns the open options that are off in every allowed combination, in the order declared.
+pub fn VariantMap.forced_off(self) -> List<Text> {
+  claim every option: Text { result.has(option) == @forces(option, false) }
+  claim result.all_distinct(option => option)
+
+  @open_options().filter(option => not @rules.allowed.and(Condition.on(option)).is_possible())
+}
+
 fn thawed<V: Copy + Owned>(stored: Frozen<V>?) -> V? {
   if stored is some(frozen) { some(frozen.value) } else { none }
 }
@@ -264,6 +280,13 @@ pub spec fn VariantMap.at(self, key: K, c: Combination) -> V? { thawed(@tree_of(
 
 // Whether a combination, with the map's choices in it, meets all of the map's rules.
 pub spec fn VariantMap.allows(self, c: Combination) -> Bool { @rules.allowed.at(c) }
+
+// Whether the option is open, but is set this way in every allowed combination.
+pub spec fn VariantMap.forces(self, option: Text, is_on: Bool) -> Bool {
+  @options.names.has(option) and not @options.chosen.has(option) and every c: Combination {
+    if @allows(c) { (c.get(option) == true) == is_on }
+  }
+}
 
 spec fn VariantMap.tree_of(self, key: K) -> Tree<Frozen<V>?> { tree_in(@drafts, key) }
 

@@ -1,0 +1,111 @@
+// A car that has one engine and one colour, and whose towbar needs cooling.
+
+import ./variantmap { Condition, VariantMap }
+
+type Parts = VariantMap<Text, Text>
+
+const engines: List<Text> = ["petrol", "diesel", "electric"]
+const colours: List<Text> = ["black", "blue", "green", "red", "white"]
+const options: List<Text> = engines + colours + ["towbar", "cooling", "sunroof"]
+
+fn on(option: Str) -> Condition { Condition.on(option) }
+
+fn car_rules() -> List<(Text, Condition)> {
+  [
+    ("engine", Condition.exactly_one_of(engines)),
+    ("paint", Condition.exactly_one_of(colours)),
+    ("towing", on("cooling").or(Condition.off("towbar"))),
+    ("battery", on("electric").and(on("cooling")).negated()),
+  ]
+}
+
+fn fit_tank(edit parts: Parts) {
+  parts.insert("tank", "50L", on("petrol"))
+  parts.insert("tank", "60L", on("diesel"))
+}
+
+fn car() -> Parts {
+  var parts = Parts.new(options)
+  for (name, when) in car_rules() { parts.add_rule(name, when) }
+  fit_tank(edit parts)
+  parts
+}
+
+test "a combination that breaks a rule has no parts list" {
+  expect car().to_map(["petrol", "diesel", "red"]) fails :forbidden(["engine"])
+  expect car().to_map(["petrol", "red", "towbar"]) fails :forbidden(["towing"])
+  expect car().get("tank", ["petrol", "red", "towbar"]) fails :forbidden(["towing"])
+  expect car().get("wing", ["petrol", "red", "towbar"]) fails :forbidden(["towing"])
+  expect car().to_map() fails :forbidden(["engine"])
+  expect car().to_map(["petrol", "diesel", "tobar"]) fails :unknown("tobar")
+
+  order = car().to_map(["petrol", "red", "towbar", "cooling"])
+  expect order == Map<Text, Text>.of_pairs([("tank", "50L")])
+}
+
+test "70 of the 2,048 combinations are allowed" {
+  var all: List<List<Text>> = [[]]
+  for option in options { all.append(all.map(others => others + [option])) }
+  allowed = car().allowed()
+  expect all.size == 2048 and all.count(combination => allowed.holds(combination)) == 70
+}
+
+test "choices force other options, which stay open and are never switched on for you" {
+  expect car().forced_on().is_empty() and car().forced_off().is_empty()
+
+  towing = car().choose(on: ["towbar"])
+  expect towing.forced_on() == ["cooling"] and towing.forced_off() == ["electric"]
+  expect towing.open_options() == engines + colours + ["cooling", "sunroof"]
+  expect towing.to_map(["petrol", "red"]) fails :forbidden(["towing"])
+
+  diesel = towing.choose(off: ["petrol"])
+  expect diesel.forced_on() == ["diesel", "cooling"] and diesel.forced_off() == ["electric"]
+}
+
+test "a choice that leaves nothing names the rules in its way" {
+  expect car().choose(on: ["towbar", "electric"]) fails :forbidden(["towing", "battery"])
+  expect car().choose(on: ["towbar"], off: ["petrol", "diesel"]) fails :forbidden([
+    "engine", "towing", "battery",
+  ])
+  expect car().choose(on: ["towbar", "electric", "tobar"]) fails :unknown("tobar")
+  expect car().choose(on: ["towbar", "electric"], off: ["towbar"]) fails :contradicted("towbar")
+}
+
+test "a rule that's refused changes nothing, and leaves its name free" {
+  var towing = car().choose(on: ["towbar"])
+  expect towing.add_rule("cheap", Condition.off("cooling")) fails :forbidden(["towing", "cheap"])
+  expect towing == car().choose(on: ["towbar"])
+  towing.add_rule("cheap", Condition.off("sunroof"))
+
+  var parts = car()
+  expect parts.add_rule("none", Condition.impossible()) fails :forbidden(["none"])
+  expect parts.add_rule("paint", on("red")) fails :name_taken("paint")
+  expect parts.add_rule("paint", on("tobar")) fails :name_taken("paint")
+  expect parts.add_rule("paint", Condition.impossible()) fails :name_taken("paint")
+  expect parts.add_rule("cheap", on("tobar")) fails :unknown("tobar")
+  expect parts.add_rule("cheap", on("tobar").and(on("red")).and(on("blue"))) fails :unknown("tobar")
+  expect parts == car()
+  parts.add_rule("cheap", Condition.off("cooling"))
+}
+
+test "a rule that forbids nothing new still takes its name, in a smaller map too" {
+  var parts = car()
+  parts.add_rule("towbar", Condition.at_most_one_of(["tobar"]))
+  expect parts == car()
+
+  var smaller = parts.choose(on: ["towbar", "cooling"])
+  expect smaller.add_rule("towbar", on("red")) fails :name_taken("towbar")
+  expect smaller.add_rule("towing", on("red")) fails :name_taken("towing")
+}
+
+test "a key that only forbidden combinations have isn't listed" {
+  var parts = car()
+  parts.insert("booster", "yes", on("electric").and(on("towbar")))
+  expect parts == car() and parts.keys() == ["tank"]
+
+  parts.insert("cable", "yes", on("electric"))
+  expect parts.keys().sorted() == ["cable", "tank"]
+
+  parts.add_rule("fuel", Condition.off("electric"))
+  expect parts.keys() == ["tank"]
+}
