@@ -1,6 +1,7 @@
 // Maps with rules, against the model.
 
-import ./model { History, Part, Step, after, built, combinations, replayed }
+import ./model { Edit, Finish, History, Part, Step, abridgments, after, built, is_met, replayed }
+import ./variantmap { VariantMap }
 
 test "a map gives the parts of each allowed combination, and refuses the others" (
   steps: List<Step>,
@@ -42,6 +43,26 @@ test "keys and lookups give just what's in the allowed combinations" (steps: Lis
       expect answer.filter((_, when) => when.holds(on)).keys() == [values[at]]
     }
   }
+}
+
+test "an answer has no term, and no option in a term, that the allowed combinations can spare" (
+  rule: u16,
+  fitted: u16,
+) {
+  (map, history) = with_one_rule(rule, fitted)
+  for _, when in map.lookup(:roof) {
+    for fewer in abridgments(when.terms()) {
+      expect history.allowed().any(on => fewer.any(term => is_met(term, on)) != when.holds(on))
+    }
+  }
+}
+
+// Any allowed combinations at all, and a roof that's fitted in any of them.
+fn with_one_rule(rule: u16, fitted: u16) -> (VariantMap<Part, Finish>, History) {
+  after([
+    :rule(:engine, :truth_table(rule)),
+    :change(Edit { part: :roof, finish: :glass, when: :truth_table(fitted) }),
+  ])
 }
 
 // Whether some combination agrees with the choices, and meets the rules with these names.

@@ -1,11 +1,12 @@
 // Conditions on named options, such as "sunroof and not towbar".
 
-part terms
+part simplest, terms
 
 import ./diagram { Diagram }
 import ./draft { Draft, overwritten }
 import ./lemmas { difference, goes_by_settings, is_canonical, skips_earlier }
 import ./logic { Logic, Piece }
+import ./nodes { Id }
 import ./reading { is_name, is_phrase, reads_as_true }
 import ./tree { Combination, Tree }
 

@@ -1,4 +1,4 @@
-import ./model { Formula, combinations, options_that_matter }
+import ./model { Formula, abridgments, combinations, is_met, options_that_matter }
 
 test "a condition holds where its formula is true" (formula: Formula) {
   condition = formula.condition()
@@ -41,32 +41,8 @@ test "an option that's repeated in a group counts once" {
   expect "{Condition.at_most_one_of(["b", "a", "b"])}" == "not a or not b"
 }
 
-fn is_met(term: Term, on: [Text]) -> Bool {
-  term.on.all(option => on.has(option)) and not term.off.any(option => on.has(option))
-}
-
 fn spells_out(terms: [Term], formula: Formula) -> Bool {
   combinations().all(on => terms.any(term => is_met(term, on)) == formula.is_true(on))
-}
-
-// Each way to leave out one term, or one option of a term.
-fn abridgments(terms: [Term]) -> List<List<Term>> {
-  var all = List<List<Term>>()
-  for at, term in terms {
-    others = terms[..at] + terms[at + 1..]
-    all.push(others)
-
-    for dropped in term.on + term.off {
-      shorter = Term {
-        on: term.on.filter(o => o != dropped),
-        off: term.off.filter(o => o != dropped),
-      }
-
-      all.push(others + [shorter])
-    }
-  }
-
-  all
 }
 
 test "the terms spell a condition out, with nothing to spare" (formula: Formula) {

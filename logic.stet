@@ -22,7 +22,7 @@ pub type Logic {
 type Question { id: Id, mask: Id, marked: Bool, value: Bool }
 
 // One of a Logic's conditions.
-pub type Piece { id: Id, pub readonly tree: ProofOnly<Tree<Bool>> }
+pub type Piece { pub readonly id: Id, pub readonly tree: ProofOnly<Tree<Bool>> }
 
 // Returns a Logic that has this condition, and the piece that stands for it.
 pub fn Logic.of(whole: Diagram<Bool>) -> (Logic, Piece) {
@@ -33,6 +33,28 @@ pub fn Logic.of(whole: Diagram<Bool>) -> (Logic, Piece) {
   everywhere = start.leaf(true)
   piece = Piece { id: whole.root(), tree: proof_only(whole.tree()) }
   (Logic { table: start, nowhere, everywhere }, piece)
+}
+
+// Returns the piece that stands for another condition.
+pub fn Logic.add(edit self, whole: Diagram<Bool>) -> Piece {
+  claim @extends(old self) and @has(result) and result.tree == whole.tree()
+
+  made = whole.copy_into(edit @table)
+  @piece(made)
+}
+
+// Returns the piece that holds everywhere, or nowhere.
+pub fn Logic.constant(self, value: Bool) -> Piece {
+  claim @has(result) and result.tree == :leaf(value)
+
+  @piece(if value { @everywhere } else { @nowhere })
+}
+
+pub fn Logic.diagram(self, piece: Piece) -> Diagram<Bool> {
+  proved require @has(piece)
+  claim result.tree() == piece.tree
+
+  Diagram.of(@table.nodes, piece.id)
 }
 
 // The node for a whole piece.

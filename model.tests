@@ -1,6 +1,6 @@
 // A slow, plain model for the tests, in which there are four options and no decision trees.
 
-import ./variantmap { Condition, VariantMap }
+import ./variantmap { Condition, Term, VariantMap }
 
 pub type Option = a | b | c | d
 
@@ -86,6 +86,30 @@ fn exactly(on: [Text]) -> Condition {
   Condition.all_of(Option.all.map(option => {
     if on.has(option.name) { Condition.on(option.name) } else { Condition.off(option.name) }
   }))
+}
+
+pub fn is_met(term: Term, on: [Text]) -> Bool {
+  term.on.all(option => on.has(option)) and not term.off.any(option => on.has(option))
+}
+
+// Each way to leave out one term, or one option of a term.
+pub fn abridgments(terms: [Term]) -> List<List<Term>> {
+  var all = List<List<Term>>()
+  for at, term in terms {
+    others = terms[..at] + terms[at + 1..]
+    all.push(others)
+
+    for dropped in term.on + term.off {
+      shorter = Term {
+        on: term.on.filter(o => o != dropped),
+        off: term.off.filter(o => o != dropped),
+      }
+
+      all.push(others + [shorter])
+    }
+  }
+
+  all
 }
 
 // There are few keys and values, so that edits often meet. An edit with no value is a removal.

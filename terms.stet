@@ -49,6 +49,7 @@ Condition is Shown {
 // Adds terms that cover all of `needed` and nothing outside `allowed`, each starting with `path`,
 // and returns what they cover. This is Minato and Morreale's irredundant sum of products. The
 // tree's own paths would be simpler to list, but they'd print "a or b" as "a or (b and not a)".
+// `between` has to take the same steps, so change both or neither.
 fn cover(
   edit logic: Logic,
   needed: Piece,

@@ -144,7 +144,9 @@ pub fn VariantMap.lookup(self, key: K) -> Map<V?, Condition> {
   var answer = Map<V?, Condition>()
   for value, mask in whole.by_value() {
     when = @rules.allowed.and(Condition.of(mask))
-    if when.is_possible() { answer.put(thawed(value), when) }
+    if when.is_possible() {
+      answer.put(thawed(value), when.simplest_within(@rules.allowed))
+    }
   }
 
   answer
