@@ -1,7 +1,9 @@
 // Maps with rules, against the model.
 
-import ./model { Edit, Finish, History, Part, Step, abridgments, after, built, is_met, replayed }
-import ./variantmap { VariantMap }
+import ./model {
+  Edit, Finish, History, Part, Step, abridgments, after, built, combinations, is_met, replayed,
+}
+import ./variantmap { Condition, VariantMap }
 
 test "a map gives the parts of each allowed combination, and refuses the others" (
   steps: List<Step>,
@@ -54,6 +56,42 @@ test "an answer has no term, and no option in a term, that the allowed combinati
     for fewer in abridgments(when.terms()) {
       expect history.allowed().any(on => fewer.any(term => is_met(term, on)) != when.holds(on))
     }
+  }
+}
+
+// Whether any two allowed combinations that set these options alike also agree on the condition.
+fn History.can_tell(self, when: Condition, options: [Text]) -> Bool {
+  (meeting, others) =
+    (@allowed().filter(on => when.holds(on)), @allowed().filter(on => not when.holds(on)))
+  meeting.all(a => others.all(b => options.any(option => a.has(option) != b.has(option))))
+}
+
+test "an answer names as few options as any that picks out the same allowed combinations" (
+  rule: u16,
+  fitted: u16,
+) {
+  (map, history) = with_one_rule(rule, fitted)
+  for _, when in map.lookup(:roof) {
+    for options in combinations() {
+      if options.size < when.options().size { expect not history.can_tell(when, options) }
+    }
+  }
+}
+
+test "if one option would do, one that's on wins, and then the first by name" (
+  rules: [u16; 2],
+  fitted: u16,
+) {
+  // Few combinations are allowed, so that there are many ties.
+  (map, history) = with_one_rule(rules[0] & rules[1], fitted)
+  tests =
+    model.names().map(name => Condition.on(name)) + model.names().map(name => Condition.off(name))
+  for _, when in map.lookup(:roof) {
+    best = ([Condition.always()] + tests).first_where(test => {
+      history.allowed().all(on => test.holds(on) == when.holds(on))
+    })
+
+    if best is some(test) { expect when == test }
   }
 }
 

@@ -31,6 +31,45 @@ fn car() -> Parts {
   parts
 }
 
+// Each of a key's values with its printed condition, in order of value.
+fn answer(parts: Parts, key: Str) -> List<Text> {
+  parts.lookup(key).map((value, when) => "{value else "absent"}: {when}").sorted()
+}
+
+test "a lookup doesn't repeat what the rules say" {
+  var parts = car()
+  expect answer(parts, "tank") == ["50L: petrol", "60L: diesel", "absent: electric"]
+
+  for colour in colours { parts.insert("door", colour, on(colour)) }
+  expect answer(parts, "door") == colours.map(colour => "{colour}: {colour}")
+
+  parts.insert("stripe", "yes", on("red").or(on("blue")))
+  expect answer(parts, "stripe") == ["absent: not blue and not red", "yes: blue or red"]
+}
+
+test "it makes no difference when the rules come, in what order, or what they're called" {
+  var parts = Parts.new(options)
+  fit_tank(edit parts)
+  for (name, when) in car_rules().reversed() { parts.add_rule("other {name}", when) }
+  expect parts == car() and parts.lookup("tank") == car().lookup("tank")
+}
+
+test "a lookup names as few options as it can, even one that no edit did" {
+  var parts = car()
+  parts.insert("hitch", "yes", on("towbar").and(on("cooling")))
+  parts.insert("pump", "yes", on("petrol").or(on("diesel")))
+  parts.insert("fan", "yes", on("cooling").unless(on("electric")))
+  expect answer(parts, "hitch") == ["absent: not towbar", "yes: towbar"]
+  expect answer(parts, "pump") == ["absent: electric", "yes: not electric"]
+  expect answer(parts, "fan") == ["absent: not cooling", "yes: cooling"]
+}
+
+test "a smaller map's lookup goes by its choices and its rules" {
+  towing = car().choose(on: ["towbar"])
+  expect answer(towing, "tank") == ["50L: petrol", "60L: diesel"]
+  expect answer(towing.choose(off: ["petrol"]), "tank") == ["60L: always"]
+}
+
 test "a combination that breaks a rule has no parts list" {
   expect car().to_map(["petrol", "diesel", "red"]) fails :forbidden(["engine"])
   expect car().to_map(["petrol", "red", "towbar"]) fails :forbidden(["towing"])
@@ -107,5 +146,5 @@ test "a key that only forbidden combinations have isn't listed" {
   expect parts.keys().sorted() == ["cable", "tank"]
 
   parts.add_rule("fuel", Condition.off("electric"))
-  expect parts.keys() == ["tank"]
+  expect parts.keys() == ["tank"] and answer(parts, "cable") == ["absent: always"]
 }

@@ -1,6 +1,6 @@
 // Conditions on named options, such as "sunroof and not towbar".
 
-part simplest, terms
+part fewest, simplest, terms
 
 import ./diagram { Diagram }
 import ./draft { Draft, overwritten }

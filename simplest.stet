@@ -6,7 +6,7 @@
 part of condition
 
 // Returns a condition that picks out the same allowed combinations as this one, which holds in no
-// others. Its terms have nothing that those combinations could spare.
+// others. It names as few options as it can, and its terms have nothing to spare there.
 internal fn Condition.simplest_within(self, allowed: Condition) -> Condition {
   proved require every c: Combination { allowed.at(c) or not @at(c) }
   claim every c: Combination {
@@ -23,9 +23,52 @@ internal fn Condition.simplest_within(self, allowed: Condition) -> Condition {
   forbidden = logic.unless(logic.constant(true), whole)
   room = logic.or(needed, forbidden)
 
-  var done = Map<(Id, Id), Answer>()
-  made = between(edit logic, needed, room, edit done)
+  named = fewest_options(edit logic, needed, room, @options())
+  if named.size == 1 {
+    // Of the options that would do alone, one that's on wins, and then the first by name.
+    options = single_options(edit logic, needed, room)
+    tests =
+      options.map(option => Condition.on(option)) + options.map(option => Condition.off(option))
+    if tests.first_where(test => allowed.and(test) == self) is some(test) { return test }
+  }
+
+  var widened = Map<Id, Answer>(), narrowed = Map<Id, Answer>(), done = Map<(Id, Id), Answer>()
+  wider = spread(edit logic, needed, true, named, edit widened)
+  narrower = spread(edit logic, room, false, named, edit narrowed)
+  made = between(edit logic, wider, narrower, edit done)
   Condition { diagram: logic.diagram(made) }
+}
+
+// Returns a piece that depends only on the named options. It has `value` wherever some setting of
+// the others gives this one that value.
+fn spread(
+  edit logic: Logic,
+  piece: Piece,
+  value: Bool,
+  named: Map<Text, Bool>,
+  edit done: Map<Id, Answer>,
+) -> Piece {
+  option = match logic.top(piece) {
+    :leaf(_) => return piece
+    :fork(fork) => fork.option
+  }
+
+  if done.get(piece.id) is some(known) { return known.made }
+  (piece_off, piece_on) = logic.sides(piece, option.value)
+
+  // allow(deep-input): it goes one level deeper for each option that the piece depends on.
+  off = spread(edit logic, piece_off, value, named, edit done)
+  on = spread(edit logic, piece_on, value, named, edit done)
+  made = if named.has(option.value) {
+    logic.branch(option, off, on)
+  } else if value {
+    logic.or(off, on)
+  } else {
+    logic.and(off, on)
+  }
+
+  done[piece.id] = Answer { needed: proof_only(piece), room: proof_only(piece), made }
+  made
 }
 
 // What a walk has made of two pieces. It's kept under their ids, so that they're only walked once.
