@@ -1,0 +1,155 @@
+// Catalogs with rules over twenty options. Each has to take under 10 seconds and 200 MB.
+
+import random
+import tasks
+import variantmap { Condition, Term, VariantMap }
+
+const limits = tasks.Limits { cpu: :total(10s), memory: 200_000_000 }
+const options: List<Text> = List.filled_by(20, n => "o{(n + 1).zero_pad(2)}")
+
+type Parts = VariantMap<Int, Text>
+
+data Mismatch { what: Text }
+
+fn confirm(is_right: Bool, what: Str) {
+  if not is_right { fail Mismatch { what } }
+}
+
+fn any_on(names: [Text]) -> Condition { Condition.any_of(names.map(name => Condition.on(name))) }
+
+fn one_of_twenty() {
+  var parts = Parts.new(options)
+  parts.add_rule("paint", Condition.exactly_one_of(options))
+  for key in 0..200 {
+    for colour in options {
+      parts.insert(key, colour.replace("o", "v"), Condition.on(colour))
+    }
+  }
+
+  for key in 0..200 {
+    answer = parts.lookup(key)
+    confirm(answer.size == 20 and not answer.has(none), "the entries")
+    for colour in options {
+      confirm("{answer[colour.replace("o", "v")]}" == colour, colour)
+    }
+  }
+
+  parts.insert(200, "most", any_on(options[..17]))
+  most = parts.lookup(200)
+  confirm("{most["most"]}" == "not o18 and not o19 and not o20", "seventeen colours")
+  confirm("{most[none]}" == "o18 or o19 or o20", "the other three")
+
+  parts.insert(201, "some", any_on(options[..9]))
+  confirm(parts.lookup(201).all((_, when) => when.options() == options[..9]), "nine colours")
+}
+
+fn one_in_each_of_four_groups() {
+  var parts = Parts.new(options)
+  for group in options.chunks(5) { parts.add_rule(group[0], Condition.exactly_one_of(group)) }
+  for key in 0..2000 {
+    parts.insert(key, "a", Condition.on("o01"))
+    parts.insert(key, "b", Condition.on("o02"))
+    parts.insert(key, "c", Condition.on("o06"))
+    parts.insert(key, "d", Condition.on("o11").and(Condition.on("o16")))
+  }
+
+  for key in 0..2000 {
+    answer = parts.lookup(key)
+    confirm("{answer["d"]}" == "o11 and o16", "d")
+    confirm(answer["c"].options() == ["o06", "o11", "o16"], "c")
+    confirm(answer["a"].options() == ["o01", "o06", "o11", "o16"], "a")
+  }
+}
+
+// These conditions have half a million terms each, which a lookup mustn't list.
+fn the_longest_formula() {
+  var is_odd = Condition.impossible(), parts = Parts.new(options)
+  for option in options {
+    is_odd = is_odd.unless(Condition.on(option)).or(Condition.on(option).unless(is_odd))
+  }
+
+  parts.add_rule("towing", Condition.on("o03").or(Condition.off("o14")))
+  for key in 0..200 {
+    parts.insert(key, "odd", is_odd)
+    answer = parts.lookup(key)
+    confirm(answer["odd"].and(parts.allowed()) == is_odd.and(parts.allowed()), "odd")
+  }
+}
+
+// No two options may be on, and each pair has a rule of its own.
+fn a_rule_for_each_pair() {
+  var parts = Parts.new(options)
+  for at, first in options {
+    for second in options[at + 1..] {
+      parts.add_rule("{first} {second}", Condition.at_most_one_of([first, second]))
+    }
+  }
+
+  confirm(parts.allowed() == Condition.at_most_one_of(options), "what's allowed")
+  confirm(parts.choose(on: ["o07"]).forced_off().size == 19, "what's forced")
+  _ = parts.choose(on: ["o19", "o07"]) catch error {
+    confirm(error == :forbidden(["o07 o19"]), "the conflict")
+    return
+  }
+
+  confirm(false, "the refusal")
+}
+
+fn is_met(term: Term, on: [Text]) -> Bool {
+  term.on.all(option => on.has(option)) and not term.off.any(option => on.has(option))
+}
+
+// The model's four options are too few for a long search, so this tries every set of eight. A
+// combination, or a set of options, is a number with a bit for each.
+fn answers_are_simplest_with_eight_options() {
+  names = options[..8]
+  var all: List<List<Text>> = [[]]
+  for name in names { all.append(all.map(on => on + [name])) }
+  exact = all.map(on => Condition.all_of(names.map(name => if on.has(name) {
+    Condition.on(name)
+  } else {
+    Condition.off(name)
+  })))
+
+  var rng = random.new(1)
+  for _ in 0..300 {
+    allowed = Set.of(List.filled_by(2 + rng.below(60), _ => rng.below(256))).keys()
+    var parts = Parts.new(names)
+    for bits in allowed { parts.insert(0, "{rng.below(3)}", exact[bits]) }
+    parts.add_rule("builds", Condition.any_of(allowed.map(bits => exact[bits])))
+
+    for value, when in parts.lookup(0) {
+      meeting = allowed.filter(bits => parts.get(0, all[bits]) == value)
+      others = allowed.filter(bits => not meeting.has(bits))
+      confirm(allowed.filter(bits => when.holds(all[bits])) == meeting, "where it holds")
+      for set, named in all {
+        is_enough = meeting.all(a => others.all(b => ((a ^ b) & set) != 0))
+        confirm(not is_enough or named.size >= when.options().size, "the fewest options")
+      }
+
+      terms = when.terms()
+      for term in terms {
+        is_needed = meeting.any(
+          bits => is_met(term, all[bits]) and terms.count(other => is_met(other, all[bits])) == 1
+        )
+        confirm(is_needed, "a spare term")
+        for spare in term.on + term.off {
+          shorter = Term {
+            on: term.on.filter(o => o != spare),
+            off: term.off.filter(o => o != spare),
+          }
+
+          confirm(others.any(bits => is_met(shorter, all[bits])), "a spare option")
+        }
+      }
+    }
+  }
+}
+
+fn main() {
+  tasks.isolated(limits: limits, one_of_twenty)
+  tasks.isolated(limits: limits, one_in_each_of_four_groups)
+  tasks.isolated(limits: limits, the_longest_formula)
+  tasks.isolated(limits: limits, a_rule_for_each_pair)
+  tasks.isolated(limits: limits, answers_are_simplest_with_eight_options)
+}
