@@ -1,6 +1,6 @@
 // Conditions on named options, such as "sunroof and not towbar".
 
-part fewest, simplest, terms
+part fewest, proofs/fewest, simplest, terms
 
 import ./diagram { Diagram }
 import ./draft { Draft, overwritten }
@@ -151,6 +151,7 @@ internal fn Condition.restricted(self, chosen: Map<Text, Bool>) -> Condition {
 
 internal fn Condition.is_possible(self) -> Bool {
   claim result == any c: Combination { @at(c) }
+  claim result == (@tree() != :leaf(false))
 
   prove if @tree() != :leaf(false) { @at(difference(@tree(), :leaf(false))) }
   @diagram.top() is not :leaf(false)

@@ -33,7 +33,10 @@ pub fn Options.open(self) -> List<Text> { @names.keys().filter(option => not @ch
 pub fn Options.choose(self, on: [Text], off: [Text]) -> Options fails OptionError {
   claim succeeds == @allows(on, off)
   claim if fails error { @is_fault_of_choice(error, on, off) }
-  claim if succeeds { identical(result.names, @names) }
+  claim if succeeds {
+    identical(result.names, @names) and result.keeps_choices_of(self)
+  }
+
   claim if succeeds {
     every option: Text { result.chosen.get(option) == @setting_after(option, on, off) }
   }
@@ -82,6 +85,10 @@ pub spec fn Options.knows(self, when: Condition) -> Bool {
   every option: Text {
     if when.mentions(option) { @names.has(option) }
   }
+}
+
+pub spec fn Options.keeps_choices_of(self, earlier: Options) -> Bool {
+  every option, is_on in earlier.chosen { @chosen.get(option) == is_on }
 }
 
 // Whether these choices name only declared options, and agree with each other and earlier ones.

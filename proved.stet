@@ -1,7 +1,7 @@
 // The package's laws, in terms of the calls that its users make. This file is only here for its
 // proofs, and users can't import it.
 
-import ./condition { has_just }
+import ./condition { has_just, options_are_counted }
 import ./diagram { equal_when_trees_are }
 import ./lemmas {
   difference, goes_by_settings, ignores_repeats, is_canonical, tests_just_what_matters,
@@ -32,10 +32,14 @@ pub proof fn options_are_those_that_make_a_difference(when: Condition, option: T
 }
 
 pub proof fn maps_are_equal_when_they_mean_the_same(a: Parts, b: Parts) {
-  spec agree = every key: Text, c: Combination { a.at(key, c) == b.at(key, c) }
+  spec allow_the_same = every c: Combination { a.allows(c) == b.allows(c) }
+  spec agree = every key: Text, c: Combination {
+    if a.allows(c) { a.at(key, c) == b.at(key, c) }
+  }
+
   spec have_same_options =
     a.options.names == b.options.names and a.options.chosen == b.options.chosen
-  claim (a == b) == (have_same_options and agree)
+  claim (a == b) == (have_same_options and allow_the_same and agree)
 }
 
 // No choice of names can make one condition look like another.
@@ -46,6 +50,7 @@ pub proof fn different_conditions_print_differently(a: Condition, b: Condition) 
 }
 
 pub proof fn conditions_never_overlap(map: Parts, key: Text, c: Combination) {
+  require map.allows(c)
   claim if map.lookup(key) returns answer {
     every value, when in answer {
       every other, other_when in answer {
@@ -56,6 +61,7 @@ pub proof fn conditions_never_overlap(map: Parts, key: Text, c: Combination) {
 }
 
 pub proof fn conditions_cover_every_combination(map: Parts, key: Text, c: Combination) {
+  require map.allows(c)
   claim if map.lookup(key) returns answer {
     any _, when in answer { when.at(c) }
   }
@@ -89,16 +95,41 @@ pub proof fn holds_picks_the_value_that_get_gives(map: Parts, key: Text, on: [Te
 
 pub proof fn every_listed_value_occurs(map: Parts, key: Text, value: Int?) {
   claim if map.lookup(key) returns answer and answer.has(value) {
-    any c: Combination { map.at(key, c) == value }
-  }
-
-  if map.lookup(key) returns answer and answer.get(value) is some(when) {
-    prove map.at(key, difference(when.tree(), :leaf(false))) == value
+    any c: Combination { map.allows(c) and map.at(key, c) == value }
   }
 }
 
-// If an answer names an option, then somewhere that option alone changes the key's value.
+pub proof fn a_map_has_an_allowed_combination(map: Parts) {
+  claim any c: Combination { map.allows(c) }
+
+  prove map.allows(difference(map.rules.allowed.tree(), :leaf(false)))
+}
+
+// No condition that picks out the same allowed combinations as an answer names fewer options.
+pub proof fn answers_name_the_fewest_options(map: Parts, key: Text, value: Int?, other: Condition) {
+  require every c: Combination {
+    if map.allows(c) { other.at(c) == (map.at(key, c) == value) }
+  }
+
+  claim if map.lookup(key) returns answer
+      and answer.get(value) is some(when)
+      and when.options() returns ours
+      and other.options() returns theirs {
+    ours.size <= theirs.size
+  }
+
+  if map.lookup(key) returns answer and answer.get(value) is some(when) {
+    prove when.agrees_within(other, map.rules.allowed)
+    prove when.option_count() <= other.option_count()
+    options_are_counted(when)
+    options_are_counted(other)
+  }
+}
+
+// If nothing is forbidden and an answer names an option, then somewhere that option alone changes
+// the key's value.
 pub proof fn named_options_make_a_difference(map: Parts, key: Text, value: Int?, option: Text) {
+  require every c: Combination { map.allows(c) }
   claim if map.lookup(key) returns answer
       and answer.get(value) is some(when)
       and when.mentions(option) {
@@ -116,6 +147,7 @@ pub proof fn named_options_make_a_difference(map: Parts, key: Text, value: Int?,
 
 // The same goes for the terms, which are what a person reads.
 pub proof fn options_in_terms_make_a_difference(map: Parts, key: Text, value: Int?, option: Text) {
+  require every c: Combination { map.allows(c) }
   claim if map.lookup(key) returns answer
       and answer.get(value) is some(when)
       and when.terms() returns terms
@@ -138,6 +170,8 @@ fn edited(take map: Parts, key: Text, value: Int?, when: Condition) -> Parts {
 }
 
 fn ruled(take map: Parts, name: Text, when: Condition) -> Parts {
+  claim if succeeds { result.is_narrowing_of(old map, when) }
+
   map.add_rule(name, when)
   map
 }
@@ -151,7 +185,7 @@ pub fn choosing_and_editing_commute(
   value: Int?,
   when: Condition,
 ) -> Bool {
-  claim if map.options.allows(on, off) and map.options.knows(when) { succeeds and result }
+  claim if map.choose(on, off) returns _ and map.options.knows(when) { succeeds and result }
 
   chosen_first = edited(map.choose(on, off), key, value, when)
   edited_first = edited(map, key, value, when).choose(on, off)
@@ -163,7 +197,57 @@ pub fn choosing_and_editing_commute(
     ignores_repeats(when.tree(), c, map.options.chosen, chosen_first.options.chosen)
   }
 
+  prove identical(chosen_first.options, edited_first.options)
+  prove every c: Combination { chosen_first.allows(c) == edited_first.allows(c) }
+  prove every other: Text, c: Combination { chosen_first.at(other, c) == edited_first.at(other, c) }
   chosen_first == edited_first
+}
+
+// Adds the same rule and makes the same edit in both orders. Its name makes no difference.
+pub fn adding_a_rule_and_editing_commute(
+  map: Parts,
+  names: [Text; 2],
+  rule: Condition,
+  key: Text,
+  value: Int?,
+  when: Condition,
+) -> Bool {
+  claim if succeeds { result }
+
+  ruled_first = edited(ruled(map, names[0], rule), key, value, when)
+  edited_first = ruled(edited(map, key, value, when), names[1], rule)
+  ruled_first == edited_first
+}
+
+pub fn adding_a_rule_and_choosing_commute(
+  map: Parts,
+  names: [Text; 2],
+  rule: Condition,
+  on: [Text],
+  off: [Text],
+) -> Bool {
+  claim if succeeds { result }
+
+  ruled_first = ruled(map, names[0], rule).choose(on, off)
+  chosen_first = ruled(map.choose(on, off), names[1], rule)
+  prove every c: Combination {
+    rule.at(chosen_first.with_choices(c)) == rule.at(map.with_choices(chosen_first.with_choices(c)))
+  } by {
+    ignores_repeats(rule.tree(), c, map.options.chosen, chosen_first.options.chosen)
+  }
+
+  prove identical(ruled_first.options, chosen_first.options)
+  prove every c: Combination { ruled_first.allows(c) == chosen_first.allows(c) }
+  prove every other: Text, c: Combination { ruled_first.at(other, c) == chosen_first.at(other, c) }
+  ruled_first == chosen_first
+}
+
+pub fn adding_two_rules_commutes(map: Parts, names: [Text; 4], a: Condition, b: Condition) -> Bool {
+  claim if succeeds { result }
+
+  a_first = ruled(ruled(map, names[0], a), names[1], b)
+  b_first = ruled(ruled(map, names[2], b), names[3], a)
+  a_first == b_first
 }
 
 // The other claims say nothing of a call that panics or never ends. This makes every call that a

@@ -9,48 +9,105 @@ pub data Rule { name: Text, when: Condition }
 // The rules are in the order that they were added, and already have the map's choices filled in.
 pub type Rules { pub readonly list: List<Rule>, pub readonly allowed: Condition }
   claim every c: Combination { @allowed.at(c) == meets_all(c, @list) }
-  claim any c: Combination { @allowed.at(c) }
+  claim @allowed.tree() != :leaf(false)
   claim @list.all_distinct(rule => rule.name)
 
 pub fn Rules.new() -> Rules { Rules { list: [], allowed: Condition.always() } }
 
 pub fn Rules.has(self, name: Str) -> Bool { @list.any(rule => rule.name == name) }
 
-// Returns these rules and one more, unless they'd leave no combination.
-pub fn Rules.and(self, name: Str, when: Condition) -> Rules fails OptionError {
-  proved require not @has(name)
+// Adds a rule, unless that would leave no combination.
+pub fn Rules.add(edit self, rule: Rule) fails OptionError {
+  proved require not @has(rule.name)
+  claim succeeds == any c: Combination { (old @allowed).at(c) and rule.when.at(c) }
+  claim if fails error {
+    error is :forbidden(names) and is_conflict(names, @list + [rule])
+  }
 
-  checked(@list + [Rule { name, when }], @allowed.and(when))
+  claim if succeeds { @list == old @list + [rule] } else { identical(self, old self) }
+  claim if succeeds { @allowed.keeps_to(old @allowed, rule.when) }
+
+  allowed = @allowed.and(rule.when)
+  if not allowed.is_possible() { fail :forbidden(conflict(@list + [rule])) }
+  @list.push(rule)
+  @allowed = allowed
 }
 
 // Returns the rules that are left when some options are fixed, unless they'd leave no combination.
 pub fn Rules.restricted(self, chosen: Map<Text, Bool>) -> Rules fails OptionError {
-  list = @list.map(rule => Rule { name: rule.name, when: rule.when.restricted(chosen) })
-  checked(list, @allowed.restricted(chosen))
+  claim succeeds == any c: Combination { @allowed.at(c.union(SpecMap.of(chosen))) }
+  claim if fails error {
+    error is :forbidden(names) and is_conflict(names, @each_restricted(chosen))
+  }
+
+  claim if succeeds { result.list == @each_restricted(chosen) }
+  claim if succeeds {
+    every c: Combination {
+      result.allowed.at(c) == @allowed.at(c.union(SpecMap.of(chosen)))
+    }
+  }
+
+  claim if succeeds {
+    every option: Text {
+      if result.allowed.mentions(option) { @allowed.mentions(option) and not chosen.has(option) }
+    }
+  }
+
+  (list, allowed) = (@each_restricted(chosen), @allowed.restricted(chosen))
+  if not allowed.is_possible() { fail :forbidden(conflict(list)) }
+  Rules { list, allowed }
+}
+
+pub fn Rules.each_restricted(self, chosen: Map<Text, Bool>) -> List<Rule> {
+  claim result.size == @list.size
+  claim every at, rule in @list {
+    result[at].name == rule.name and every c: Combination {
+      result[at].when.at(c) == rule.when.at(c.union(SpecMap.of(chosen)))
+    }
+  }
+
+  @list.map(rule => Rule { name: rule.name, when: rule.when.restricted(chosen) })
 }
 
 // Fails with the first rule that's broken where `chosen` says which options are on.
 pub fn Rules.check(self, chosen: Map<Text, Bool>) fails OptionError {
-  for rule in @list {
+  claim succeeds == @allowed.at(SpecMap.of(chosen))
+  claim if fails error { @names_first_broken(error, SpecMap.of(chosen)) }
+
+  for at, rule in @list {
+    invariant meets_all(SpecMap.of(chosen), @list[..at])
+
     if not rule.when.diagram.get(chosen) { fail :forbidden([rule.name]) }
   }
 }
 
-fn checked(take list: List<Rule>, allowed: Condition) -> Rules fails OptionError {
-  if not allowed.is_possible() { fail :forbidden(conflict(list).map(rule => rule.name)) }
-  Rules { list, allowed }
-}
+// Given rules that leave no combination, names some that leave none and have no rule to spare.
+fn conflict(rules: [Rule]) -> List<Text> {
+  proved require every c: Combination { not meets_all(c, rules) }
+  proved require rules.all_distinct(rule => rule.name)
+  claim is_conflict(result, rules)
 
-// Given rules that leave no combination, returns some that leave none and have no rule to spare.
-fn conflict(rules: [Rule]) -> List<Rule> {
   var before: List<Condition> = [Condition.always()]
-  for at, rule in rules { before.push(before[at].and(rule.when)) }
+  for at, rule in rules {
+    invariant before.size == at + 1
+    invariant every count, met in before {
+      every c: Combination { met.at(c) == meets_all(c, rules[..count]) }
+    }
+
+    before.push(before[at].and(rule.when))
+  }
 
   // A rule is needed if the earlier ones, and the later ones that were needed, leave a combination.
-  var needed = List<Rule>(), after = Condition.always()
+  var needed = List<Text>(), after = Condition.always()
   for at, rule in reverse rules {
+    invariant every c: Combination { after.at(c) == meets_named(c, rules, needed, none) }
+    invariant every c: Combination { not (before[at].at(c) and after.at(c)) }
+    invariant every spare in needed {
+      any c: Combination { before[at].at(c) and meets_named(c, rules, needed, spare) }
+    }
+
     if before[at].and(after).is_possible() {
-      needed.insert(0, rule)
+      needed.insert(0, rule.name)
       after = after.and(rule.when)
     }
   }
@@ -62,6 +119,22 @@ pub spec fn meets_all(c: Combination, rules: [Rule]) -> Bool {
   every rule in rules { rule.when.at(c) }
 }
 
-pub spec fn Rules.mentions(self, option: Text) -> Bool {
-  @allowed.mentions(option) or any rule in @list { rule.when.mentions(option) }
+// Whether the named rules together leave no combination, but would leave one without any of them.
+pub spec fn is_conflict(names: [Text], rules: [Rule]) -> Bool {
+  (every c: Combination { not meets_named(c, rules, names, none) }) and every spare in names {
+    any c: Combination { meets_named(c, rules, names, spare) }
+  }
+}
+
+spec fn meets_named(c: Combination, rules: [Rule], names: [Text], spare: Text?) -> Bool {
+  every rule in rules {
+    if names.has(rule.name) and rule.name != spare { rule.when.at(c) }
+  }
+}
+
+// Whether the error names just the first rule that the combination breaks.
+pub spec fn Rules.names_first_broken(self, error: OptionError, c: Combination) -> Bool {
+  error is :forbidden(names) and any at, rule in @list {
+    names == [rule.name] and not rule.when.at(c) and meets_all(c, @list[..at])
+  }
 }

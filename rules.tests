@@ -11,7 +11,7 @@ test "a rule is refused just if it leaves nothing, and names a conflict with no 
   var rules = Rules.new(), kept = List<Formula>()
   for formula in formulas {
     all = kept + [formula]
-    rules = rules.and("{kept.size}", formula.condition()) catch error {
+    rules.add(Rule { name: "{kept.size}", when: formula.condition() }) catch error {
       :forbidden(names) = error else fail error
       positions = names.filter_map(name => name.to_int())
       expect positions.is_sorted() and positions.last() == kept.size
@@ -29,15 +29,24 @@ test "a rule is refused just if it leaves nothing, and names a conflict with no 
   }
 }
 
+fn rules_of(named: [(Text, Condition)]) -> Rules {
+  var rules = Rules.new()
+  for (name, when) in named {
+    if not rules.has(name) { rules.add(Rule { name, when }) }
+  }
+
+  rules
+}
+
 test "of two rules that say the same, a conflict names just one" {
   a = Condition.on("a")
-  rules = Rules.new().and("one", a).and("other", Condition.on("b")).and("two", a)
-  expect rules.and("three", a.negated()) fails :forbidden(["one", "three"])
+  var rules = rules_of([("one", a), ("other", Condition.on("b")), ("two", a)])
+  expect rules.add(Rule { name: "three", when: a.negated() }) fails :forbidden(["one", "three"])
   expect rules.restricted(Map.of_pairs([("a", false)])) fails :forbidden(["one"])
 }
 
 test "a combination is refused for the first rule that it breaks" {
-  rules = Rules.new().and("z", Condition.on("b")).and("y", Condition.on("a"))
+  rules = rules_of([("z", Condition.on("b")), ("y", Condition.on("a"))])
   expect rules.check(Map()) fails :forbidden(["z"])
   expect rules.check(Map.of_pairs([("b", true)])) fails :forbidden(["y"])
   rules.check(Map.of_pairs([("a", true), ("b", true)]))

@@ -14,8 +14,12 @@ internal fn Condition.simplest_within(self, allowed: Condition) -> Condition {
   }
 
   claim result.keeps_to(self, allowed)
+  claim result.is_shortest_within(allowed)
 
-  if allowed.diagram.top() is :leaf(true) { return self }
+  if allowed.diagram.top() is :leaf(true) {
+    proof is_shortest_when_all_is_allowed(self, allowed)
+    return self
+  }
 
   (start, whole) = Logic.of(allowed.diagram)
   var logic = start
@@ -29,14 +33,21 @@ internal fn Condition.simplest_within(self, allowed: Condition) -> Condition {
     options = single_options(edit logic, needed, room)
     tests =
       options.map(option => Condition.on(option)) + options.map(option => Condition.off(option))
-    if tests.first_where(test => allowed.and(test) == self) is some(test) { return test }
+    if tests.first_where(test => allowed.and(test) == self) is some(test) {
+      proof is_shortest_when_within(test, allowed, needed, room, 1)
+      return test
+    }
   }
 
   var widened = Map<Id, Answer>(), narrowed = Map<Id, Answer>(), done = Map<(Id, Id), Answer>()
   wider = spread(edit logic, needed, true, named, edit widened)
   narrower = spread(edit logic, room, false, named, edit narrowed)
+  proof spreads_stay_apart(SpecMap.of(named), needed, room, wider, narrower)
   made = between(edit logic, wider, narrower, edit done)
-  Condition { diagram: logic.diagram(made) }
+  simplest = Condition { diagram: logic.diagram(made) }
+  proof pigeonhole(tested_by(made.tree).keys(), option => option, named.keys())
+  proof is_shortest_when_within(simplest, allowed, needed, room, named.size)
+  simplest
 }
 
 // Returns a piece that depends only on the named options. It has `value` wherever some setting of
@@ -48,13 +59,26 @@ fn spread(
   named: Map<Text, Bool>,
   edit done: Map<Id, Answer>,
 ) -> Piece {
+  proved require logic.has(piece) and are_spread(done, value, SpecMap.of(named), logic)
+  proved require every _, is_named in named { is_named }
+  decreases options_in(piece, piece).size()
+  claim terminates
+  claim logic.extends(old logic) and logic.has(result)
+  claim are_spread(done, value, SpecMap.of(named), logic)
+  claim is_spread(result, piece, value, SpecMap.of(named))
+
   option = match logic.top(piece) {
-    :leaf(_) => return piece
+    :leaf(_) => {
+      proof a_leaf_spreads_to_itself(piece, value, SpecMap.of(named))
+      return piece
+    }
     :fork(fork) => fork.option
   }
 
   if done.get(piece.id) is some(known) { return known.made }
   (piece_off, piece_on) = logic.sides(piece, option.value)
+  proof fewer_options_without(option, piece, piece, piece_off, piece_off)
+  proof fewer_options_without(option, piece, piece, piece_on, piece_on)
 
   // allow(deep-input): it goes one level deeper for each option that the piece depends on.
   off = spread(edit logic, piece_off, value, named, edit done)
@@ -67,6 +91,8 @@ fn spread(
     logic.and(off, on)
   }
 
+  spec sides = Sides { option: option.value, whole: piece, off: piece_off, on: piece_on }
+  proof spreads_join(sides, value, SpecMap.of(named), off, on, made)
   done[piece.id] = Answer { needed: proof_only(piece), room: proof_only(piece), made }
   made
 }
@@ -88,7 +114,7 @@ fn between(
   decreases options_in(needed, room).size()
   claim terminates
   claim logic.extends(old logic) and logic.has(result) and are_between(done, logic)
-  claim is_between(result, needed, room)
+  claim implies(needed, result) and implies(result, room) and result.keeps_to(needed, room)
 
   if logic.top(needed) is :leaf(false) { return needed }
   if logic.top(room) is :leaf(true) { return room }
@@ -117,6 +143,8 @@ fn between(
 
   covered_one = logic.branch(option, covered_off, covered_on)
   made = logic.or(covered_one, covered_both)
+  prove implies(needed, made) and implies(made, room) and made.keeps_to(needed, room)
+  prove is_between(made, needed, room) and are_between(done, logic)
   done[(needed.id, room.id)] = Answer { needed: proof_only(needed), room: proof_only(room), made }
   made
 }
@@ -130,11 +158,60 @@ spec fn Answer.is_for(self, needed: Id, room: Id, logic: Logic) -> Bool {
 }
 
 spec fn is_between(made: Piece, needed: Piece, room: Piece) -> Bool {
+  opaque
+
   implies(needed, made) and implies(made, room) and made.keeps_to(needed, room)
 }
 
 spec fn are_between(done: Map<(Id, Id), Answer>, logic: Logic) -> Bool {
   every ids, answer in done {
     answer.is_for(ids.0, ids.1, logic) and is_between(answer.made, answer.needed, answer.room)
+  }
+}
+
+spec fn is_spread(made: Piece, piece: Piece, value: Bool, set: Combination) -> Bool {
+  made.keeps_to(piece, piece)
+    and (every option: Text {
+      if made.mentions(option) { set.has(option) }
+    })
+    and has_spread(made, piece, value, set)
+}
+
+spec fn has_spread(made: Piece, piece: Piece, value: Bool, set: Combination) -> Bool {
+  opaque
+
+  every c: Combination {
+    if made.at(c) == value { reaches(piece, value, set, c) } else { piece.at(c) != value }
+  }
+}
+
+// Whether the piece has this value in some combination that agrees with `c` on the set.
+spec fn reaches(piece: Piece, value: Bool, set: Combination, c: Combination) -> Bool {
+  opaque
+
+  any other: Combination { agree_on(set, other, c) and piece.at(other) == value }
+}
+
+spec fn are_spread(done: Map<Id, Answer>, value: Bool, set: Combination, logic: Logic) -> Bool {
+  every id, answer in done {
+    answer.is_for(id, id, logic) and is_spread(answer.made, answer.needed, value, set)
+  }
+}
+
+// How many options the condition depends on.
+pub spec fn Condition.option_count(self) -> Int { tested_by(@tree()).size() }
+
+// Whether no condition that picks out the same allowed combinations names fewer options.
+pub spec fn Condition.is_shortest_within(self, allowed: Condition) -> Bool {
+  opaque
+
+  every other: Condition {
+    if @agrees_within(other, allowed) { @option_count() <= other.option_count() }
+  }
+}
+
+pub spec fn Condition.agrees_within(self, other: Condition, allowed: Condition) -> Bool {
+  every c: Combination {
+    if allowed.at(c) { @at(c) == other.at(c) }
   }
 }

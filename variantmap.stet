@@ -3,11 +3,11 @@
 pub module
 
 import ./condition
-import ./diagram { Diagram }
+import ./diagram { Diagram, equal_when_trees_are }
 import ./draft { Draft }
 import ./lemmas { difference, is_canonical }
 import ./options { Options }
-import ./rules { Rules }
+import ./rules { Rule, Rules, is_conflict }
 import ./tree { Combination, Tree }
 
 pub type Condition = condition.Condition
@@ -38,9 +38,9 @@ pub type VariantMap<K: Key + Copy + Owned, V: Key + Copy + Owned> {
     }
   }
 
-  // Nor does a rule, and each option that a rule depends on was declared.
+  // What's allowed depends only on the open options.
   claim every option: Text {
-    if @rules.mentions(option) {
+    if @rules.allowed.mentions(option) {
       @options.names.has(option) and not @options.chosen.has(option)
     }
   }
@@ -49,10 +49,11 @@ VariantMap<K, V> is Equal {
   fn equals(self, other: Self) -> Bool {
     claim result
       == (@options == other.options
-        and @rules.allowed == other.rules.allowed
+        and (every c: Combination { @allows(c) == other.allows(c) })
         and every key: K, c: Combination { @at(key, c) == other.at(key, c) })
 
     proof same_trees_when_they_agree(self, other)
+    proof same_rules_when_they_agree(@rules, other.rules)
     @options == other.options
       and @rules.allowed == other.rules.allowed
       and other.drafts.all((key, _) => @drafts.has(key))
@@ -73,13 +74,50 @@ pub fn VariantMap.new(option_names: [Text]) -> VariantMap<K, V> {
 
 // Forbids the combinations in which the condition doesn't hold.
 pub fn VariantMap.add_rule(edit self, name: Str, when: Condition) fails OptionError {
+  spec leaves_some = any c: Combination {
+    (old self).allows(c) and when.at((old self).with_choices(c))
+  }
+
+  claim succeeds == (not (old @rules).has(name) and (old @options).knows(when) and leaves_some)
+  claim if fails error {
+    if @rules.has(name) {
+      error is :name_taken(taken) and taken == name
+    } else if not @options.knows(when) {
+      @options.is_fault_of_edit(error, when)
+    } else {
+      error is :forbidden(names)
+        and is_conflict(
+          names,
+          @rules.list + [Rule { name, when: when.restricted(@options.chosen) }],
+        )
+    }
+  }
+
+  claim if succeeds { @is_narrowing_of(old self, when) } else { identical(self, old self) }
+  claim if succeeds {
+    @rules.list == old @rules.list + [Rule { name, when: when.restricted(@options.chosen) }]
+  }
+
   if @rules.has(name) { fail :name_taken(name) }
   @options.check_known(when)
 
-  rule = when.restricted(@options.chosen)
-  @rules = @rules.and(name, rule)
-  for _, edit draft in @drafts { draft.overwrite(rule.diagram, marked: false, value: none) }
-  @drafts.retain((_, draft) => not draft.is_always(none))
+  rule = Rule { name, when: when.restricted(@options.chosen) }
+  @rules.add(rule)
+  keep_within(edit @drafts, rule.when)
+}
+
+// Makes every key absent wherever the condition doesn't hold.
+fn keep_within<K: Key + Copy + Owned, V: Key + Copy + Owned>(
+  edit drafts: Map<K, Draft<Frozen<V>?>>,
+  when: Condition,
+) {
+  claim every _, draft in drafts { draft.tree() is not :leaf(none) }
+  claim every key: K {
+    tree_in(drafts, key) == tree_in(old drafts, key).overwritten(when.tree(), false, none)
+  }
+
+  for _, edit draft in drafts { draft.overwrite(when.diagram, marked: false, value: none) }
+  drafts.retain((_, draft) => not draft.is_always(none))
 }
 
 // Gives the key this value wherever the condition holds, in place of any that it had there.
@@ -128,12 +166,21 @@ fn VariantMap.overwrite(edit self, key: K, value: Frozen<V>?, when: Condition) f
 // Returns each value that the key can have, with the condition under which it does. If the key can
 // be absent, then none is one of the values.
 pub fn VariantMap.lookup(self, key: K) -> Map<V?, Condition> {
-  claim every c: Combination { result.has(@at(key, c)) }
-  claim every value, when in result {
-    every c: Combination { when.at(c) == (@at(key, c) == value) }
+  claim every c: Combination {
+    if @allows(c) { result.has(@at(key, c)) }
   }
 
-  claim every _, when in result { when != Condition.impossible() }
+  claim every value, when in result {
+    every c: Combination {
+      if @allows(c) { when.at(c) == (@at(key, c) == value) }
+    }
+  }
+
+  claim every _, when in result {
+    any c: Combination { @allows(c) and when.at(c) }
+  }
+
+  claim every _, when in result { when.is_shortest_within(@rules.allowed) }
   claim every _, when in result {
     every option: Text {
       if when.mentions(option) { not @options.chosen.has(option) }
@@ -142,7 +189,14 @@ pub fn VariantMap.lookup(self, key: K) -> Map<V?, Condition> {
 
   whole = @drafts.get(key)?.diagram() else Diagram<Frozen<V>?>.leaf(none)
   var answer = Map<V?, Condition>()
-  for value, mask in whole.by_value() {
+  masks = whole.by_value()
+  for value, mask in masks {
+    invariant every done, _ in masks {
+      _rest.has(done)
+        or answer.has(thawed(done))
+        or every c: Combination { not (@allows(c) and whole.tree().at(c) == done) }
+    }
+
     when = @rules.allowed.and(Condition.of(mask))
     if when.is_possible() {
       answer.put(thawed(value), when.simplest_within(@rules.allowed))
@@ -156,9 +210,33 @@ pub fn VariantMap.lookup(self, key: K) -> Map<V?, Condition> {
 // them to the conditions of later edits.
 pub fn VariantMap.choose(self, on: [Text] = [], off: [Text] = []) -> VariantMap<K, V>
     fails OptionError {
-  claim succeeds == @options.allows(on, off)
-  claim if fails error { @options.is_fault_of_choice(error, on, off) }
+  claim succeeds
+    == (@options.allows(on, off) and any c: Combination {
+      @allows(c.union(SpecMap.of(@options.choose(on, off).chosen)))
+    })
+
+  claim if fails error {
+    if @options.allows(on, off) {
+      error is :forbidden(names)
+        and is_conflict(names, @rules.each_restricted(@options.choose(on, off).chosen))
+    } else {
+      @options.is_fault_of_choice(error, on, off)
+    }
+  }
+
+  claim if succeeds {
+    result.rules.list == @rules.each_restricted(result.options.chosen)
+  }
+
+  claim if succeeds {
+    every c: Combination { result.allows(c) == @allows(result.with_choices(c)) }
+  }
+
   claim if succeeds { identical(result.options, @options.choose(on, off)) }
+  claim if succeeds {
+    identical(result.options.names, @options.names) and result.options.keeps_choices_of(@options)
+  }
+
   claim if succeeds {
     every key: K, c: Combination { result.at(key, c) == @at(key, result.with_choices(c)) }
   }
@@ -177,14 +255,26 @@ pub fn VariantMap.choose(self, on: [Text] = [], off: [Text] = []) -> VariantMap<
     if smaller.top() is not :leaf(none) { drafts[key] = :settled(smaller) }
   }
 
+  prove every key: K {
+    tree_in(drafts, key) == @tree_of(key).restricted(narrowed.chosen)
+  }
+
   VariantMap { options: narrowed, rules, drafts }
 }
 
 // Fixes every option, with the listed ones on and all other open ones off, and returns that
 // combination's ordinary map.
 pub fn VariantMap.to_map(self, on: [Text] = []) -> Map<K, V> fails OptionError {
-  claim succeeds == @options.allows(on, [])
-  claim if fails error { @options.is_fault_of_choice(error, on, []) }
+  claim succeeds
+    == (@options.allows(on, []) and @allows(SpecMap.of(@options.choose(on, []).chosen)))
+  claim if fails error {
+    if @options.allows(on, []) {
+      @rules.names_first_broken(error, SpecMap.of(@options.choose(on, []).chosen))
+    } else {
+      @options.is_fault_of_choice(error, on, [])
+    }
+  }
+
   claim if succeeds {
     every key: K {
       result.get(key) == @at(key, SpecMap.of(@options.choose(on, []).chosen))
@@ -208,8 +298,16 @@ pub fn VariantMap.to_map(self, on: [Text] = []) -> Map<K, V> fails OptionError {
 
 // Returns the key's value when the listed options are on, and all other open ones are off.
 pub fn VariantMap.get(self, key: K, on: [Text] = []) -> V? fails OptionError {
-  claim succeeds == @options.allows(on, [])
-  claim if fails error { @options.is_fault_of_choice(error, on, []) }
+  claim succeeds
+    == (@options.allows(on, []) and @allows(SpecMap.of(@options.choose(on, []).chosen)))
+  claim if fails error {
+    if @options.allows(on, []) {
+      @rules.names_first_broken(error, SpecMap.of(@options.choose(on, []).chosen))
+    } else {
+      @options.is_fault_of_choice(error, on, [])
+    }
+  }
+
   claim if succeeds {
     result == @at(key, SpecMap.of(@options.choose(on, []).chosen))
   }
@@ -222,7 +320,7 @@ pub fn VariantMap.get(self, key: K, on: [Text] = []) -> V? fails OptionError {
 // Returns each key that's present in at least one combination, in no particular order.
 pub fn VariantMap.keys(self) -> List<K> {
   claim every key: K {
-    result.has(key) == any c: Combination { @at(key, c) is not none }
+    result.has(key) == any c: Combination { @allows(c) and @at(key, c) is not none }
   }
 
   claim result.all_distinct(key => key)
@@ -325,6 +423,18 @@ pub spec fn VariantMap.is_edit_of(
     }
 }
 
+// Whether this map is `before`, except that it only allows the combinations that meet the
+// condition.
+pub spec fn VariantMap.is_narrowing_of(self, before: VariantMap<K, V>, when: Condition) -> Bool {
+  identical(@options, before.options)
+    and (every c: Combination {
+      @allows(c) == (before.allows(c) and when.at(@with_choices(c)))
+    })
+    and every key: K, c: Combination {
+      @at(key, c) == if @allows(c) { before.at(key, c) } else { none }
+    }
+}
+
 proof fn same_trees_when_they_agree<K: Key + Copy + Owned, V: Key + Copy + Owned>(
   a: VariantMap<K, V>,
   b: VariantMap<K, V>,
@@ -337,4 +447,12 @@ proof fn same_trees_when_they_agree<K: Key + Copy + Owned, V: Key + Copy + Owned
       is_canonical(a.tree_of(key), b.tree_of(key))
     }
   }
+}
+
+proof fn same_rules_when_they_agree(a: Rules, b: Rules) {
+  spec agree = every c: Combination { a.allowed.at(c) == b.allowed.at(c) }
+  claim agree == (a.allowed == b.allowed)
+
+  equal_when_trees_are(a.allowed.diagram, b.allowed.diagram)
+  if agree { is_canonical(a.allowed.tree(), b.allowed.tree()) }
 }
