@@ -21,7 +21,6 @@ fn fewest_options(edit logic: Logic, needed: Piece, room: Piece, all: [Text]) ->
   // Small sets are much quicker to search, and most answers are small.
   var done = Map<(Id, Id, Size), Answer>()
   for limit in 0..all.size {
-    invariant logic.extends(old logic) and have_enough(done, logic)
     invariant every set: Combination {
       if is_enough(set, needed, room) { limit <= set.size() }
     }
@@ -140,8 +139,7 @@ fn set_within(logic: Logic, sets: Piece, limit: Size) -> Map<Text, Bool>? {
   }
 
   (excluding, including) = logic.sides(sets, option.value)
-  proof fewer_options_without(option, sets, sets, including, including)
-  proof fewer_options_without(option, sets, sets, excluding, excluding)
+  proof fewer_options_without(option, sets, sets, including, excluding)
   proof skips_earlier(excluding.tree, option.value)
   proof ignores_its_absence(including, option.value)
 

@@ -74,9 +74,7 @@ pub fn Rules.check(self, chosen: Map<Text, Bool>) fails OptionError {
   claim succeeds == @allowed.at(SpecMap.of(chosen))
   claim if fails error { @names_first_broken(error, SpecMap.of(chosen)) }
 
-  for at, rule in @list {
-    invariant meets_all(SpecMap.of(chosen), @list[..at])
-
+  for rule in @list {
     if not rule.when.diagram.get(chosen) { fail :forbidden([rule.name]) }
   }
 }

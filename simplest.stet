@@ -68,17 +68,13 @@ fn spread(
   claim is_spread(result, piece, value, SpecMap.of(named))
 
   option = match logic.top(piece) {
-    :leaf(_) => {
-      proof a_leaf_spreads_to_itself(piece, value, SpecMap.of(named))
-      return piece
-    }
+    :leaf(_) => return piece
     :fork(fork) => fork.option
   }
 
   if done.get(piece.id) is some(known) { return known.made }
   (piece_off, piece_on) = logic.sides(piece, option.value)
-  proof fewer_options_without(option, piece, piece, piece_off, piece_off)
-  proof fewer_options_without(option, piece, piece, piece_on, piece_on)
+  proof fewer_options_without(option, piece, piece, piece_off, piece_on)
 
   // allow(deep-input): it goes one level deeper for each option that the piece depends on.
   off = spread(edit logic, piece_off, value, named, edit done)
@@ -144,7 +140,6 @@ fn between(
   covered_one = logic.branch(option, covered_off, covered_on)
   made = logic.or(covered_one, covered_both)
   prove implies(needed, made) and implies(made, room) and made.keeps_to(needed, room)
-  prove is_between(made, needed, room) and are_between(done, logic)
   done[(needed.id, room.id)] = Answer { needed: proof_only(needed), room: proof_only(room), made }
   made
 }

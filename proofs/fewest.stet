@@ -37,9 +37,7 @@ proof fn enough_at_the_ends(needed: Piece, room: Piece) {
 
 proof fn nothing_is_enough(needed: Piece, room: Piece, outside: Combination) {
   require needed.at(outside) and not room.at(outside)
-  claim every set: Combination { not is_enough(set, needed, room) } by {
-    prove agree_on(set, outside, outside)
-  }
+  claim every set: Combination { not is_enough(set, needed, room) }
 }
 
 // A condition that does the job shows that the options it depends on are enough.
@@ -72,11 +70,10 @@ proof fn enough_on_a_side(set: Combination, needs: Sides, rooms: Sides, is_on: B
     }
   } by {
     prove agree_on(set, a.with_entry(needs.option, is_on), b.with_entry(needs.option, is_on))
-    prove needs.whole.at(a.with_entry(needs.option, is_on))
-    prove rooms.whole.at(b.with_entry(needs.option, is_on))
   }
 }
 
+// A set that has the first option is enough just if the rest of it is on each side.
 proof fn enough_with(set: Combination, needs: Sides, rooms: Sides) {
   require needs.are_right() and rooms.are_right() and needs.option == rooms.option
   require set.get(needs.option) == true
@@ -86,18 +83,16 @@ proof fn enough_with(set: Combination, needs: Sides, rooms: Sides) {
     == (is_enough(rest, needs.off, rooms.off) and is_enough(rest, needs.on, rooms.on))
 
   if is_enough(set, needs.whole, rooms.whole) {
-    enough_on_a_side(set, needs, rooms, false)
-    enough_on_a_side(set, needs, rooms, true)
+    enough_on_a_side(set, needs, rooms, false)  // The rest is enough where the option is off,
+    enough_on_a_side(set, needs, rooms, true)   // and where it's on.
   } else if is_enough(rest, needs.off, rooms.off) and is_enough(rest, needs.on, rooms.on) {
     prove every a: Combination, b: Combination {
       if needs.whole.at(a) and agree_on(set, a, b) { rooms.whole.at(b) }
-    } by {
-      prove agree_on(rest, a, b)
-      prove (a.get(needs.option) == true) == (b.get(needs.option) == true)
     }
   }
 }
 
+// A set that lacks it is enough just if it is for what either side needs, and both have room for.
 proof fn enough_without(set: Combination, needs: Sides, rooms: Sides, either: Piece, both: Piece) {
   require needs.are_right() and rooms.are_right() and needs.option == rooms.option
   require every c: Combination { either.at(c) == (needs.off.at(c) or needs.on.at(c)) }
@@ -110,15 +105,8 @@ proof fn enough_without(set: Combination, needs: Sides, rooms: Sides, either: Pi
       if either.at(a) and agree_on(set, a, b) { both.at(b) }
     } by {
       inside = a.with_entry(needs.option, needs.on.at(a))
-      prove needs.whole.at(inside)
       prove agree_on(set, inside, b.with_entry(needs.option, false))
       prove agree_on(set, inside, b.with_entry(needs.option, true))
-    }
-  } else if is_enough(set, either, both) {
-    prove every a: Combination, b: Combination {
-      if needs.whole.at(a) and agree_on(set, a, b) { rooms.whole.at(b) }
-    } by {
-      prove either.at(a) and both.at(b)
     }
   }
 }
@@ -159,21 +147,9 @@ proof fn sets_with_and_without(
     if set.get(needs.option) == true {
       enough_with(set, needs, rooms)
       ignores_its_absence(including, needs.option)
-      prove set.without(needs.option).size() == set.size() - 1
-      prove made.at(set) == including.at(set.without(needs.option))
     } else {
       enough_without(set, needs, rooms, either, both)
     }
-  }
-}
-
-proof fn a_leaf_spreads_to_itself(piece: Piece, value: Bool, set: Combination) {
-  claim has_spread(piece, piece, value, set)
-
-  prove every c: Combination {
-    if piece.at(c) == value { reaches(piece, value, set, c) }
-  } by {
-    prove agree_on(set, c, c)
   }
 }
 
@@ -187,15 +163,6 @@ proof fn reaches_through_a_side(
   require sides.are_right()
   require set.get(sides.option) != true or is_on == (c.get(sides.option) == true)
   claim if reaches(sides.side(is_on), value, set, c) { reaches(sides.whole, value, set, c) }
-
-  prove every other: Combination {
-    if agree_on(set, other, c) and sides.side(is_on).at(other) == value {
-      reaches(sides.whole, value, set, c)
-    }
-  } by {
-    prove agree_on(set, other.with_entry(sides.option, is_on), c)
-    prove sides.whole.at(other.with_entry(sides.option, is_on)) == value
-  }
 }
 
 proof fn spreads_join(
@@ -242,14 +209,10 @@ proof fn spreads_stay_apart(
   require has_spread(wider, needed, true, set) and has_spread(narrower, room, false, set)
   claim implies(needed, wider) and implies(wider, narrower) and implies(narrower, room)
 
+  // Otherwise a needed combination and one outside the room would both agree with c on the set, and
+  // so with each other.
   prove every c: Combination {
     not (reaches(needed, true, set, c) and reaches(room, false, set, c))
-  } by {
-    prove every a: Combination, b: Combination {
-      if agree_on(set, a, c) and needed.at(a) and agree_on(set, b, c) { room.at(b) }
-    } by {
-      prove agree_on(set, a, b)
-    }
   }
 }
 
