@@ -79,6 +79,16 @@ pub fn Rules.check(self, chosen: Map<Text, Bool>) fails OptionError {
   }
 }
 
+// Whether the option is set this way in every allowed combination.
+pub fn Rules.force(self, option: Text, is_on: Bool) -> Bool {
+  claim result == every c: Combination {
+    if @allowed.at(c) { (c.get(option) == true) == is_on }
+  }
+
+  opposite = if is_on { Condition.off(option) } else { Condition.on(option) }
+  not @allowed.and(opposite).is_possible()
+}
+
 // Given rules that leave no combination, names some that leave none and have no rule to spare.
 fn conflict(rules: [Rule]) -> List<Text> {
   proved require every c: Combination { not meets_all(c, rules) }

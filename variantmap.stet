@@ -24,9 +24,7 @@ pub type VariantMap<K: Key + Copy + Owned, V: Key + Copy + Owned> {
   drafts: Map<K, Draft<Frozen<V>?>>,
 }
   // A forbidden combination has no entries, so it can't show in `keys` or `==`.
-  claim every _, draft in @drafts {
-    every c: Combination { @rules.allowed.at(c) or draft.tree().at(c) is none }
-  }
+  claim every key: K, c: Combination { @rules.allowed.at(c) or tree_in(@drafts, key).at(c) is none }
 
   // A key that's absent from every combination isn't stored.
   claim every _, draft in @drafts { draft.tree() is not :leaf(none) }
@@ -243,23 +241,37 @@ pub fn VariantMap.choose(self, on: [Text] = [], off: [Text] = []) -> VariantMap<
 
   narrowed = @options.choose(on, off)
   rules = @rules.restricted(narrowed.chosen)
-  var drafts = Map<K, Draft<Frozen<V>?>>()
-  for key, draft in @drafts {
-    invariant every done, _ in drafts { @drafts.has(done) and not _rest.has(done) }
-    invariant every _, kept in drafts { kept.tree() is not :leaf(none) }
-    invariant every done, original in @drafts {
-      _rest.has(done) or tree_in(drafts, done) == original.tree().restricted(narrowed.chosen)
+  drafts = each_restricted(@drafts, narrowed.chosen)
+  VariantMap { options: narrowed, rules, drafts }
+}
+
+// Returns what's left of each key when some options are fixed.
+fn each_restricted<K: Key + Copy + Owned, V: Key + Copy + Owned>(
+  drafts: Map<K, Draft<Frozen<V>?>>,
+  chosen: Map<Text, Bool>,
+) -> Map<K, Draft<Frozen<V>?>> {
+  claim every _, draft in result { draft.tree() is not :leaf(none) }
+  claim every key: K {
+    tree_in(result, key) == tree_in(drafts, key).restricted(chosen)
+  }
+
+  claim every key: K, c: Combination {
+    tree_in(result, key).at(c) == tree_in(drafts, key).at(c.union(SpecMap.of(chosen)))
+  }
+
+  var left = Map<K, Draft<Frozen<V>?>>()
+  for key, draft in drafts {
+    invariant every done, _ in left { drafts.has(done) and not _rest.has(done) }
+    invariant every _, kept in left { kept.tree() is not :leaf(none) }
+    invariant every done, original in drafts {
+      _rest.has(done) or tree_in(left, done) == original.tree().restricted(chosen)
     }
 
-    smaller = draft.diagram().restricted(narrowed.chosen)
-    if smaller.top() is not :leaf(none) { drafts[key] = :settled(smaller) }
+    smaller = draft.diagram().restricted(chosen)
+    if smaller.top() is not :leaf(none) { left[key] = :settled(smaller) }
   }
 
-  prove every key: K {
-    tree_in(drafts, key) == @tree_of(key).restricted(narrowed.chosen)
-  }
-
-  VariantMap { options: narrowed, rules, drafts }
+  left
 }
 
 // Fixes every option, with the listed ones on and all other open ones off, and returns that
@@ -358,7 +370,7 @@ pub fn VariantMap.forced_on(self) -> List<Text> {
   claim every option: Text { result.has(option) == @forces(option, true) }
   claim result.all_distinct(option => option)
 
-  @open_options().filter(option => not @rules.allowed.and(Condition.off(option)).is_possible())
+  @open_options().filter(option => @rules.force(option, true))
 }
 
 // Returns the open options that are off in every allowed combination, in the order declared.
@@ -366,7 +378,7 @@ pub fn VariantMap.forced_off(self) -> List<Text> {
   claim every option: Text { result.has(option) == @forces(option, false) }
   claim result.all_distinct(option => option)
 
-  @open_options().filter(option => not @rules.allowed.and(Condition.on(option)).is_possible())
+  @open_options().filter(option => @rules.force(option, false))
 }
 
 fn thawed<V: Copy + Owned>(stored: Frozen<V>?) -> V? {
