@@ -1,5 +1,5 @@
 # variantmap
-One map that stands for every combination of a set of options. You insert and remove entries under conditions, and a lookup returns a key's different values with the condition for each. A product with twenty optional features has a million parts lists, and this keeps them all without listing them.
+One map that stands for every combination of a set of options. You insert and remove entries under conditions, and a lookup returns a key's different values with the condition for each. A product with twenty optional features has a million parts lists, and this keeps them all without listing them. Rules say which of them can be built.
 
 Add the package to your project with `stet add PATH/TO/THIS/FOLDER local/variantmap`.
 
@@ -32,18 +32,61 @@ demo/main.stet is a longer example.
 | Call | What it does |
 |-|-|
 | `VariantMap<K, V>.new(options)` | Makes an empty map over these options, each of which can be on or off. |
+| `add_rule(name, when)` | Forbids the combinations that don't meet the condition. See [Rules](#rules). |
 | `insert(key, value, when)` | Sets the key wherever the condition holds, over any earlier edit. Without `when`, that's everywhere. |
 | `remove(key, when)` | Makes the key absent wherever the condition holds. |
 | `lookup(key)` | Returns a `Map<V?, Condition>` of each value that the key can have. `none` stands for absence. |
-| `choose(on, off)` | Returns a smaller map with those options fixed. It remembers them, so once `sport` is on, an edit under `sport` applies everywhere, and one under `not sport` does nothing. |
+| `choose(on, off)` | Returns a smaller map with those options fixed, and the same rules. It remembers the choices, so once `sport` is on, an edit under `sport` applies everywhere, and one under `not sport` does nothing. |
 | `to_map(on)` | Returns the ordinary Map in which those options are on, and all other open ones are off. |
 | `get(key, on)` | Returns one value of that Map, without building it. |
-| `keys()` | Lists the keys that are present in at least one combination. |
+| `keys()` | Lists the keys that are present in at least one allowed combination. |
 | `open_options()` | Lists the options that haven't been chosen, in the order that they were declared. |
+| `allowed()` | Returns the allowed combinations, as one condition on the open options. |
+| `forced_on()`, `forced_off()` | Lists the open options that are on, or off, in every allowed combination, in the order that they were declared. They stay open until you choose them. |
 
-A call fails with `:unknown(option)` if it depends on an option that the map wasn't made with, and with `:contradicted(option)` if it would choose an option to be both on and off. Either way nothing changes. Two maps are `==` if they have the same options, the same choices and the same entries in every combination.
+A call that's refused changes nothing, and fails with the first of these that applies:
+
+| `OptionError` | When |
+|-|-|
+| `:name_taken(name)` | The map already has a rule with that name. |
+| `:unknown(option)`, `:contradicted(option)` | The call depends on an option that the map wasn't made with, or would choose one to be both on and off. |
+| `:forbidden(rules)` | The combination for `to_map` or `get` breaks a rule, and this names the first. Or `choose` or `add_rule` would leave no allowed combination, and this names rules that together leave none, with none to spare, in the order that they were added. |
+
+Two maps are `==` if they have the same options, the same choices, the same allowed combinations and the same entries in each of those, however their rules are named or worded.
 
 Keys and values can be of any owned type that can be copied and be a Map's key. That leaves out Maps, Sets and floats, so keep a price as a Decimal.
+
+## Rules
+A combination is *allowed* if it agrees with the map's choices and meets all its rules. A map stands for those combinations alone, and always has at least one. You can add a rule at any time, and an edit that no allowed combination meets changes nothing.
+
+```stet
+import local/variantmap { Condition, VariantMap }
+
+fn main() {
+  var car = VariantMap<Text, Text>.new(["petrol", "diesel", "electric", "towbar", "cooling"])
+  car.add_rule("engine", Condition.exactly_one_of(["petrol", "diesel", "electric"]))
+  car.add_rule("towing", Condition.on("cooling").or(Condition.off("towbar")))
+  car.add_rule("battery", Condition.at_most_one_of(["electric", "cooling"]))
+  car.insert("pump", "fitted", when: Condition.on("petrol").or(Condition.on("diesel")))
+
+  // Prints "absent if electric", and "fitted if not electric".
+  for value, when in car.lookup("pump") { Console.print("{value else "absent"} if {when}") }
+
+  // Prints "cooling", and then "electric". Both are still open.
+  towing = car.choose(on: ["towbar"])
+  for option in towing.forced_on() + towing.forced_off() { Console.print(option) }
+
+  // Prints: that's forbidden by the rules "towing" and "battery"
+  _ = towing.choose(on: ["electric"]) catch error { Console.print("{error}") }
+
+  // Nothing is switched on for you, so this prints: that's forbidden by the rule "towing"
+  _ = towing.to_map(on: ["diesel"]) catch error { Console.print("{error}") }
+}
+```
+
+A lookup gives just the values that occur in allowed combinations, and in each of those exactly one of its conditions holds. **In a forbidden combination they may overlap or leave gaps.** So for outside input use `get`, which refuses one.
+
+That lets an answer leave out what the rules already say. Each condition names as few options as any that picks out the same allowed combinations, even if no edit named them, and has no term or option in a term to spare there. If one option would do, one that's on beats one that's off, and then the first by name wins. Equal maps give equal answers.
 
 ## Conditions
 | Call | What it does |
@@ -60,9 +103,9 @@ Keys and values can be of any owned type that can be copied and be a Map's key. 
 Conditions are `==` if they mean the same, however they were built.
 
 ## Size and speed
-Each key keeps a decision tree that tests options in the order of their names, and only where they make a difference. Branches that are alike are stored once, and so is each inserted value, which smaller maps share. Conditions are kept in the same way. So the cost of a call follows the number of different branches, and not the number of combinations. A key that gets one edit under each of twenty single options has at most 231, whatever the options are called and whatever order the edits come in.
+Each key keeps a decision tree that tests options in the order of their names, and only where they make a difference. Branches that are alike are stored once, and so is each inserted value, which smaller maps share. Conditions are kept in the same way. So the cost of a call follows the number of different branches, and not the number of combinations. Without rules, a key that gets one edit under each of twenty single options has at most 231, whatever the options are called and whatever order the edits come in.
 
-We measured these with twenty options. An edit's time includes building its condition, and the memory is the whole program's peak.
+We measured these with twenty options and no rules. An edit's time includes building its condition, and the memory is the whole program's peak.
 
 | Keys | What each one gets | An edit | A lookup | Memory |
 |-|-|-|-|-|
@@ -82,17 +125,36 @@ We measured these with twenty options. An edit's time includes building its cond
 
 **`terms` and printing are only meant to be quick up to about twenty options.** There a short formula prints quickly, but a condition can have half a million terms, which take up to a few seconds and 500 MB to list. With more options even a short formula can be slow: one over sixty took 14 seconds and about 3 GB for twenty terms. `holds` and `options` don't have this cost.
 
+### What rules cost
+A map with no rules pays nothing that we could measure, and rules are only meant to be quick up to about twenty options. Each key also stores where it's forbidden, so even a simple one can be as large as `allowed()`, and `add_rule` edits every key. A lookup searches for each value's fewest options.
+
+| The rules | Keys | What each one gets | All its edits | A lookup | Memory |
+|-|-|-|-|-|-|
+| One option needs another | 2,000 | Five edits, each under three options | 16 µs | 0.2 ms | 12 MB |
+| Exactly one of twenty | 200 | Twenty colours | 70 µs | 0.4 ms | 7 MB |
+| Exactly one in each of four groups | 2,000 | Four edits, under five options in all | 20 µs | 0.1 ms | 39 MB |
+| The same, with the groups' names interleaved | 2,000 | The same | 80 µs | 1 ms | 83 MB |
+| Exactly one in each of ten interleaved pairs | 200 | The same | 1 ms | 5 ms | 106 MB |
+| A list of 500 random combinations | 20 | The same | 0.7 ms | 18 ms | 19 MB |
+| The same | 1 | Five edits, each under three options | 0.8 ms | 7 s | 680 MB |
+
+Adding one more rule to those maps took from 7 to 230 µs a key. A group is cheapest if its names sort together, as `paint_red` and `paint_blue` do.
+
+**A lookup is slow if the rules follow no pattern and an answer needs about ten options or more,** as in the last row. The search then has to rule out most of the smaller sets of options one by one. `get`, `to_map` and `keys` don't search.
+
 ## What's proved
-Of a map:
+Of a map, where a combination means an allowed one:
 - An edit changes its key in just the combinations that meet its condition, and changes no other key.
-- Choosing options and then making an edit gives the same map as making the edit and then choosing.
+- It always has a combination, and `allowed` holds in just those that meet all its rules. Adding a rule forbids just those that break it, and changes no value in the rest.
+- A choice and an edit, a rule and an edit, a rule and a choice, or two rules give equal maps in either order, if neither is refused.
 - A lookup's conditions never overlap, and together cover every combination, including absence. Each holds exactly where the key has that value, and each value does occur.
 - Asking each of a lookup's conditions whether it `holds` picks out the value that `get` gives for those options, and no other.
-- If a lookup's condition depends on an option, or one of its terms names it, there's a combination in which switching that option alone changes the key's value.
+- Each of a lookup's conditions names as few options as any that picks out the same combinations.
+- If the rules forbid nothing, and a lookup's condition depends on an option or one of its terms names it, there's a combination in which switching that option alone changes the key's value.
 - `choose` changes no value in the combinations that are left, and no lookup depends on a chosen option afterward. `to_map` and `get` give their combination's values.
-- `keys` lists just the keys that are present somewhere, and `open_options` just the options that haven't been chosen, each once.
-- Maps are `==` just when they have the same options, the same choices and the same entries in every combination.
-- A call is refused just when an option is unknown or contradicted, and the error names one that is. A refused edit changes nothing.
+- `keys` lists just the keys that are present somewhere, and `open_options` just the options that haven't been chosen, each once. `forced_on` and `forced_off` list just the open options that every combination sets that way, each once.
+- Maps are `==` just when they have the same options, the same choices, the same combinations and the same entries in each.
+- A call is refused just when the table of errors says. The error names an option that's at fault, the name that's taken, the first rule that's broken, or rules that leave no combination and have none to spare. A refused edit or rule changes nothing.
 
 Of a condition, with any number of options:
 - The ways to build one mean what the table says, and conditions are `==` just when they mean the same.
@@ -106,9 +168,10 @@ The laws are in proved.stet, and the rest are claims on the functions. They spea
 
 ## What's only tested
 - That `terms` has nothing to spare: no term, and no option in a term, could be left out.
+- That a lookup's terms have nothing to spare in the allowed combinations, which single option wins a tie, and that equal maps with rules give equal answers.
 - That a printed formula is just those terms, and so names no needless option, and where it puts its parentheses, quotes and `and`s.
-- That `open_options` keeps the order in which the options were declared, and the wording of errors.
+- That `open_options`, `forced_on` and `forced_off` keep the order in which the options were declared, that `:forbidden` keeps the order of the rules, and the wording of errors.
 - That twenty single-option edits, and conditions on how many options are on, are cheap in any order, and that replaced branches don't pile up.
 - That a call only copies the values that it's given or returns.
 
-The tests compare the package with a plain model that replays the edits in every combination of four options, and try terms and printing on generated conditions over twenty. test/full_size.stet runs a large catalog and the longest formula with twenty options, and one condition with a thousand. test/paint_colours.stet holds six catalogs to 3 seconds and 200 MB each.
+The tests compare the package with a plain model that replays the edits, rules and choices in every combination of four options, and try terms and printing on generated conditions over twenty. test/full_size.stet runs a large catalog and the longest formula with twenty options, and one condition with a thousand. test/paint_colours.stet holds six catalogs to 3 seconds and 200 MB each. test/rules_at_size.stet holds catalogs with rules to 10 seconds and 200 MB each, and checks answers over eight options against every set of them.
