@@ -1,13 +1,13 @@
 # Notes
 
 ## Open questions about the spec
-None.
+- What should a lookup say after a replacement, if the key already had the new value somewhere else? The ticket has the new value take the old one's place "under the same condition", but rule 4 gives each value once. We kept the rule, so the two entries become one: B1 "not sport" and B2 "sport" become B2 "always" when B2 replaces B1. Replacing it back doesn't part them again.
 
 ## Rules that must always hold
 A combination is *allowed* if it agrees with a map's choices and meets all of that map's rules.
 
-1. An edit changes its key in just the allowed combinations that meet its condition, and changes no other key.
-2. Adding a rule, choosing options and editing give equal maps in any order, if none is refused.
+1. An insert or a removal changes its key in just the allowed combinations that meet its condition, and changes no other key.
+2. Adding a rule, choosing options and editing (inserting, removing or replacing) give equal maps in any order, if none is refused.
 3. In each allowed combination, exactly one of a lookup's conditions holds, including where the key is absent.
 4. A lookup gives each value once, under a condition that picks out the allowed combinations where the key really has it.
 5. A lookup's condition names as few options as any that picks out the same allowed combinations, and has no term, or option in a term, to spare there. So without rules, an option that makes no difference to a key never appears in its answer.
@@ -18,11 +18,13 @@ A combination is *allowed* if it agrees with a map's choices and meets all of th
 10. A map always has an allowed combination. It never gives the parts for a forbidden one, or lists a key or a value that only forbidden ones have.
 11. Maps are equal just when their options, choices, allowed combinations and entries there are the same, and equal maps give equal lookups.
 12. A refusal for one combination names the first rule that it breaks. One for a choice or a new rule names rules that together leave no combination, none of which could be left out, in the order that they were added.
+13. A replacement leaves each allowed combination's parts list as it was, except that the old value becomes the new one if the combination meets the condition.
+14. A replacement lists exactly the keys that changed in some allowed combination, each once.
 
 ## Other rules
 - A key of over 64 branches may keep replaced values in memory until edits have made it half as large again, or have left it with a single value.
 - A printed condition puts an option's name in double quotes unless it's one word of ASCII letters, digits, `_` and `-`, and isn't `and`, `or`, `not`, `always` or `never`. Only `"` and `\` are escaped there, and an error's message escapes nothing.
-- The order of the entries in `keys()`, `to_map` and a lookup isn't promised, and may differ between maps that are `==`.
+- The order of the entries in `keys()`, `to_map`, a lookup and a replacement's list isn't promised, and may differ between maps that are `==`.
 - An option that's declared twice, or chosen the same way twice, counts once.
 - A condition is only checked for the options that it depends on, so `x or not x` is accepted even if the map has no `x`. That goes for a rule too, such as at most one of just `x`.
 - A rule is kept, and its name is taken, even if it forbids nothing new. Any text can be a name, including an option's.
