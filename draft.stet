@@ -1,7 +1,7 @@
 // Edits a diagram. Laying one out takes time for each of its nodes, so a large one isn't laid out
 // after every small edit. It's left open, and its table only gains the nodes that an edit makes.
 
-import ./diagram { Diagram, equal_when_trees_are }
+import ./diagram { Diagram, equal_when_trees_are, mask_in }
 import ./nodes { Id, Nodes }
 import ./table { Table, small_size }
 import ./tree { Tree }
@@ -65,6 +65,16 @@ pub fn Draft.get(self, choices: Map<Text, Bool>) -> T {
   match self {
     :settled(whole) => whole.get(choices)
     :open(space) => space.table.nodes.get(space.root, choices)
+  }
+}
+
+// Returns a mask that's true just where the tree has this value.
+pub fn Draft.mask_of(self, value: T) -> Diagram<Bool> {
+  claim result.tree() == @tree().mask_of(value)
+
+  match self {
+    :settled(whole) => mask_in(whole.nodes.value, whole.root(), value)
+    :open(space) => mask_in(space.table.nodes, space.root, value)
   }
 }
 

@@ -19,8 +19,8 @@ fn mask_of(fixed: Int, bits: Int) -> Diagram<Bool> {
   mask
 }
 
-fn diagram_of(values: [Int]) -> Diagram<Int> {
-  var built = Table.of(Nodes<Int>.with_room_for(0))
+fn diagram_of<T: Key + Copy + Owned>(values: [T]) -> Diagram<T> {
+  var built = Table.of(Nodes<T>.with_room_for(0))
   var level = values.map(value => built.leaf(value))
   for option in reverse 0..option_count {
     half = level.size / 2
@@ -62,4 +62,20 @@ test "a long run of edits doesn't pile up the nodes that it replaces" {
       expect space.table.nodes.list.size <= full.nodes.list.size * 3 / 2
     }
   }
+}
+
+test "a value's mask says where it is now, though an open draft keeps what it has overwritten" {
+  var values = List.filled_by(combination_count, combination => combination % 200)
+  var edited: Draft<Int> = :settled(diagram_of(values)), times_open = 0
+  for combination in 0..combination_count {
+    gone = replace(edit values[combination], -1)
+    edited.overwrite(mask_of(combination_count - 1, combination), true, -1)
+    for value in [gone, -1, -2] {
+      expect edited.mask_of(value) == diagram_of(values.map(other => other == value))
+    }
+
+    if edited is :open(_) { times_open += 1 }
+  }
+
+  expect 100 < times_open < combination_count
 }

@@ -2,6 +2,27 @@
 
 part of diagram
 
+// Returns a mask that's true just where one of the listed trees has this value. It takes one step
+// for each node, where `by_value` takes one for each value below each node.
+pub fn mask_in<T: Key + Copy + Owned>(source: Nodes<T>, root: Id, value: T) -> Diagram<Bool> {
+  proved require root < source.list.size
+  claim result.tree() == source.trees()[root].mask_of(value)
+
+  var masks = Table.of(Nodes<Bool>.with_room_for(0)), made = List<Id>()
+  made.reserve(source.list.size)
+  for id, node in source.list {
+    invariant made.size == id
+    invariant every done, mask in made { masks.has(mask, source.trees()[done].mask_of(value)) }
+
+    made.push(match node {
+      :leaf(present) => masks.leaf(present == value)
+      :fork(fork) => masks.branch(fork.option, made[fork.off], made[fork.on])
+    })
+  }
+
+  Diagram.of(masks.nodes, made[root])
+}
+
 // Returns each of the diagram's values, with a mask that's true just where it has that value.
 pub fn Diagram.by_value(self) -> Map<T, Diagram<Bool>> {
   claim every value: T {
