@@ -161,6 +161,40 @@ fn VariantMap.overwrite(edit self, key: K, value: Frozen<V>?, when: Condition) f
   if draft.is_always(none) { @drafts.swap_remove(key) }
 }
 
+// Gives every key the new value wherever it has the old one and the condition holds. Returns the
+// keys that changed, in no particular order.
+pub fn VariantMap.replace(
+  edit self,
+  take old_value: V,
+  take new_value: V,
+  when: Condition = Condition.always(),
+) -> List<K> fails OptionError {
+  @options.check_known(when)
+  if old_value == new_value { return [] }
+
+  // The rules needn't narrow the condition, since no key has a value in a forbidden combination.
+  within = when.restricted(@options.chosen)
+  replace_within(edit @drafts, Frozen.of(old_value), Frozen.of(new_value), within)
+}
+
+fn replace_within<K: Key + Copy + Owned, V: Key + Copy + Owned>(
+  edit drafts: Map<K, Draft<Frozen<V>?>>,
+  old_value: Frozen<V>,
+  new_value: Frozen<V>,
+  when: Condition,
+) -> List<K> {
+  var changed = List<K>()
+  for key, edit draft in drafts {
+    mask = when.and(Condition.of(draft.mask_of(some(old_value))))
+    if mask.is_possible() {
+      draft.overwrite(mask.diagram, marked: true, value: some(new_value))
+      changed.push(key)
+    }
+  }
+
+  changed
+}
+
 // Returns each value that the key can have, with the condition under which it does. If the key can
 // be absent, then none is one of the values.
 pub fn VariantMap.lookup(self, key: K) -> Map<V?, Condition> {

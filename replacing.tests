@@ -1,0 +1,100 @@
+// Replacing a value wherever it's used.
+
+import ./variantmap { Condition, VariantMap }
+
+type Parts = VariantMap<Text, Text>
+
+fn on(option: Str) -> Condition { Condition.on(option) }
+
+fn car() -> Parts {
+  var parts = Parts.new(["petrol", "diesel", "electric", "towbar", "cooling", "sport"])
+  parts.add_rule("engine", Condition.exactly_one_of(["petrol", "diesel", "electric"]))
+  parts.add_rule("towing", on("cooling").or(Condition.off("towbar")))
+  parts.add_rule("battery", on("electric").and(on("cooling")).negated())
+  parts.insert("seat", "B1")
+  parts.insert("wheel", "B1")
+  parts.insert("wheel", "B2", on("sport"))
+  parts.insert("hitch", "B1", on("towbar"))
+  parts.insert("tray", "B1", on("electric"))
+  parts.insert("tank", "B3", on("petrol"))
+  parts.insert("tank", "B4", on("diesel"))
+  parts
+}
+
+// Each of a key's values with its printed condition, in order of value.
+fn answer(parts: Parts, key: Str) -> List<Text> {
+  parts.lookup(key).map((value, when) => "{value else "absent"}: {when}").sorted()
+}
+
+test "a part is replaced wherever it's used, and not in a copy" {
+  var parts = car()
+  before = copy parts
+  expect parts.replace("B1", "B9").sorted() == ["hitch", "seat", "tray", "wheel"]
+  expect answer(parts, "seat") == ["B9: always"]
+  expect answer(parts, "wheel") == ["B2: sport", "B9: not sport"]
+  expect answer(parts, "hitch") == ["B9: towbar", "absent: not towbar"]
+  expect parts.to_map(["diesel", "towbar", "cooling", "sport"])
+    == Map<Text, Text>.of_pairs([("seat", "B9"), ("wheel", "B2"), ("hitch", "B9"), ("tank", "B4")])
+  expect answer(before, "seat") == ["B1: always"]
+
+  expect parts.replace("B9", "B1").sorted() == ["hitch", "seat", "tray", "wheel"]
+  expect parts == before
+}
+
+test "a replacement under a condition passes over a key that the rules keep out of it" {
+  var parts = car()
+  expect parts.replace("B1", "B9", on("electric")).sorted() == ["seat", "tray", "wheel"]
+  expect answer(parts, "seat") == ["B1: not electric", "B9: electric"]
+  expect answer(parts, "tray") == ["B9: electric", "absent: not electric"]
+  expect answer(parts, "wheel")
+    == ["B1: not electric and not sport", "B2: sport", "B9: electric and not sport"]
+  expect answer(parts, "hitch") == ["B1: towbar", "absent: not towbar"]
+}
+
+test "a replacement that has nothing to change succeeds, and lists no keys" {
+  var parts = car()
+  expect parts.replace("B7", "B9").is_empty() and parts == car()
+  expect parts.replace("B1", "B1").is_empty() and parts == car()
+  expect parts.replace("B3", "B9", on("diesel")).is_empty() and parts == car()
+  expect parts.replace("B1", "B9", on("electric").and(on("towbar"))).is_empty() and parts == car()
+}
+
+test "a smaller map reads a replacement's condition by its choices, and is changed alone" {
+  parts = car()
+  var towing = parts.choose(on: ["towbar"])
+  expect towing.replace("B1", "B9", Condition.off("towbar")).is_empty()
+  expect towing.replace("B1", "B9", on("towbar")).sorted() == ["hitch", "seat", "wheel"]
+  expect answer(towing, "hitch") == ["B9: always"]
+  expect answer(parts, "seat") == ["B1: always"] and parts == car()
+}
+
+test "a replacement doesn't reach a smaller map that was made earlier" {
+  var parts = car()
+  towing = parts.choose(on: ["towbar"])
+  expect parts.replace("B1", "B9").size == 4
+  expect towing == car().choose(on: ["towbar"])
+}
+
+test "a replacement under a misspelled option is refused, even with nothing to replace" {
+  var parts = car()
+  expect parts.replace("B1", "B9", on("tobar")) fails :unknown("tobar")
+  expect parts.replace("B7", "B9", on("tobar")) fails :unknown("tobar")
+  expect parts.replace("B1", "B1", on("tobar")) fails :unknown("tobar")
+  expect parts == car()
+}
+
+test "a key that already had the new value gives it once, under the simplest condition" {
+  var parts = car()
+  expect parts.replace("B2", "B1") == ["wheel"] and answer(parts, "wheel") == ["B1: always"]
+  expect parts.replace("B3", "B4") == ["tank"]
+  expect answer(parts, "tank") == ["B4: not electric", "absent: electric"]
+}
+
+test "replacing a stored none doesn't fill an absence, and replacing by one removes nothing" {
+  var map = VariantMap<Int, Int?>.new(["a"])
+  blank: Int? = none
+  map.insert(1, blank, on("a"))
+  before = copy map
+  expect map.replace(blank, 5) == [1] and map.to_map(["a"])[1] == 5 and map.to_map().is_empty()
+  expect map.replace(5, blank) == [1] and map == before
+}
