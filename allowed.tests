@@ -99,7 +99,7 @@ test "if one option would do, one that's on wins, and then the first by name" (
 fn with_one_rule(rule: u16, fitted: u16) -> (VariantMap<Part, Finish>, History) {
   after([
     :rule(:engine, :truth_table(rule)),
-    :change(Edit { part: :roof, finish: :glass, when: :truth_table(fitted) }),
+    :change(Edit { effect: :put(:roof, :glass), when: :truth_table(fitted) }),
   ])
 }
 

@@ -112,20 +112,25 @@ pub fn abridgments(terms: [Term]) -> List<List<Term>> {
   all
 }
 
-// There are few keys and values, so that edits often meet. An edit with no value is a removal.
+// There are few keys and values, so that edits often meet. A `put` with no value is a removal.
 pub type Part = roof | seat
 pub type Finish = cloth | glass | steel
-pub data Edit { part: Part, finish: Finish?, when: Formula }
+pub type Effect = put(Part, Finish?) | replacement(Finish, Finish)
+pub data Edit { effect: Effect, when: Formula }
 
 // Returns one combination's ordinary map, by replaying the edits that apply to it.
 pub fn replayed(edits: [Edit], on: [Text]) -> Map<Part, Finish> {
   var plain = Map<Part, Finish>()
   for change in edits {
     if not change.when.is_true(on) { continue }
-    if change.finish is some(finish) {
-      plain[change.part] = finish
-    } else {
-      plain.swap_remove(change.part)
+    match change.effect {
+      :put(part, some(finish)) => plain[part] = finish
+      :put(part, none) => plain.swap_remove(part)
+      :replacement(from, to) => {
+        for _, edit finish in plain {
+          if finish == from { finish = to }
+        }
+      }
     }
   }
 
@@ -136,10 +141,10 @@ pub fn replayed(edits: [Edit], on: [Text]) -> Map<Part, Finish> {
 pub fn edited(take map: VariantMap<Part, Finish>, edits: [Edit]) -> VariantMap<Part, Finish> {
   for change in edits {
     when = change.when.condition()
-    if change.finish is some(finish) {
-      map.insert(change.part, finish, when)
-    } else {
-      map.remove(change.part, when)
+    match change.effect {
+      :put(part, some(finish)) => map.insert(part, finish, when)
+      :put(part, none) => map.remove(part, when)
+      :replacement(from, to) => _ = map.replace(from, to, when)
     }
   }
 

@@ -1,5 +1,6 @@
 // Replacing a value wherever it's used.
 
+import ./model { Edit, Finish, Formula, History, Part, Step, after, replayed }
 import ./variantmap { Condition, VariantMap }
 
 type Parts = VariantMap<Text, Text>
@@ -97,4 +98,68 @@ test "replacing a stored none doesn't fill an absence, and replacing by one remo
   before = copy map
   expect map.replace(blank, 5) == [1] and map.to_map(["a"])[1] == 5 and map.to_map().is_empty()
   expect map.replace(5, blank) == [1] and map == before
+}
+
+// Says where each part gets each finish, so that there's nearly always something to replace.
+data Stock { places: [[u16; 3]; 2] }
+
+fn Stock.and_then(self, steps: [Step]) -> (VariantMap<Part, Finish>, History) {
+  var inserts = List<Step>()
+  for part in Part.all {
+    for finish in Finish.all {
+      place = @places[Int(part)][Int(finish)]
+      inserts.push(:change(Edit { effect: :put(part, finish), when: :truth_table(place) }))
+    }
+  }
+
+  after(inserts + steps)
+}
+
+test "a replacement changes what the model does, and lists just those keys" (
+  stock: Stock,
+  steps: List<Step>,
+  from: Finish,
+  to: Finish,
+  when: Formula,
+) {
+  (start, history) = stock.and_then(steps)
+  var map = start
+  listed = map.replace(from, to, when.condition())
+
+  edits = history.edits + [Edit { effect: :replacement(from, to), when }]
+  for combination in history.allowed() {
+    expect map.to_map(combination) == replayed(edits, combination)
+  }
+
+  changed = Part.all.filter(part => history.allowed().any(combination => {
+    replayed(edits, combination).get(part) != replayed(history.edits, combination).get(part)
+  }))
+
+  expect Set.of(listed) == Set.of(changed) and listed.size == changed.size
+}
+
+test "after a replacement everywhere, a lookup reads as it did but for the value" (
+  stock: Stock,
+  steps: List<Step>,
+  from: Finish,
+  to: Finish,
+) {
+  // The roof loses the new value first, so only the seat can have both.
+  (start, _) = stock.and_then(steps)
+  var map = start
+  map.remove(:roof, map.lookup(:roof).get(to) else Condition.impossible())
+  before = copy map
+  _ = map.replace(from, to)
+
+  for part in Part.all {
+    (was, now) = (before.lookup(part), map.lookup(part))
+    if from != to and was.has(from) and was.has(to) {
+      expect now[to].and(map.allowed()) == was[from].or(was[to]).and(map.allowed())
+      expect now.filter((value, _) => value != to)
+        == was.filter((value, _) => value != from and value != to)
+    } else {
+      expect now.keys() == was.keys().map(value => if value == from { some(to) } else { value })
+      expect now.values() == was.values()
+    }
+  }
 }

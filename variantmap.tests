@@ -1,6 +1,6 @@
 import sim
 import ./model {
-  Choices, Edit, Part, built, combinations, edited, names, options_that_matter, replayed,
+  Choices, Edit, Finish, Part, built, combinations, edited, names, options_that_matter, replayed,
 }
 
 fn car() -> VariantMap<Text, Text> {
@@ -227,6 +227,8 @@ test "a large value isn't copied for each way to meet its condition" {
 // This dwarfs any tree over four options, so the memory that a call takes counts its copies.
 const large_size = 100_000
 
+fn large(finish: Finish) -> Text { "x".repeat(large_size - finish.name.size) + finish.name }
+
 fn copies_made_by<E>(call: fn() fails E) -> Int { sim.bytes_allocated(call) / large_size }
 
 test "a call only copies the values that it's given or returns" (
@@ -237,11 +239,16 @@ test "a call only copies the values that it's given or returns" (
   var map = VariantMap<Part, Text>.new(names())
   for change in edits {
     when = change.when.condition()
-    if change.finish is some(finish) {
-      value = "x".repeat(large_size - finish.name.size) + finish.name
-      expect copies_made_by(() => map.insert(change.part, value, when)) <= 1
-    } else {
-      expect copies_made_by(() => map.remove(change.part, when)) == 0
+    match change.effect {
+      :put(key, some(finish)) => {
+        value = large(finish)
+        expect copies_made_by(() => map.insert(key, value, when)) <= 1
+      }
+      :put(key, none) => expect copies_made_by(() => map.remove(key, when)) == 0
+      :replacement(from, to) => {
+        (old_value, new_value) = (large(from), large(to))
+        expect copies_made_by(() => { _ = map.replace(old_value, new_value, when) }) <= 2
+      }
     }
   }
 
@@ -251,6 +258,14 @@ test "a call only copies the values that it's given or returns" (
   expect copies_made_by(() => { _ = map.lookup(part) }) <= value_count
   expect copies_made_by(() => { _ = map.get(part, on) }) <= 1
   expect copies_made_by(() => { _ = map.to_map(on) }) <= map.to_map(on).size
+}
+
+test "the keys that a replacement changes share one copy of the new value" {
+  var map = VariantMap<Int, Text>.new([])
+  for key in 0..50 { map.insert(key, "small") }
+  value = large(:glass)
+  expect copies_made_by(() => { _ = map.replace("small", value) }) <= 1
+  expect map.get(49) == value
 }
 
 // Gives key 0 its own value in each of these combinations of eight options, in turn.
@@ -286,4 +301,13 @@ test "a copy of a large key is edited alone, and can be removed without a trace"
   expect map.get(0, ["0"]) is none and original.get(0, ["0"]) == 1
   map.remove(0, Condition.off("0"))
   expect map.keys().is_empty() and map == numbered([]) and map != original and original != map
+}
+
+test "a large key isn't listed for a value that it has lost, but still keeps in memory" {
+  original = numbered(List.filled_by(256, number => number))
+  var map = copy original
+  expect map.replace(5, -5) == [0] and map.drafts[0] is :open(_)
+  expect map.get(0, ["0", "2"]) == -5 and original.get(0, ["0", "2"]) == 5
+  expect map.replace(5, 6).is_empty()
+  expect map.replace(-5, 5) == [0] and map == original
 }
