@@ -43,7 +43,7 @@ fn one_of_twenty() {
   confirm(parts.lookup(201).all((_, when) => when.options() == options[..9]), "nine colours")
 }
 
-fn one_in_each_of_four_groups() {
+fn four_groups() -> Parts {
   var parts = Parts.new(options)
   for group in options.chunks(5) { parts.add_rule(group[0], Condition.exactly_one_of(group)) }
   for key in 0..2000 {
@@ -53,11 +53,29 @@ fn one_in_each_of_four_groups() {
     parts.insert(key, "d", Condition.on("o11").and(Condition.on("o16")))
   }
 
+  parts
+}
+
+fn one_in_each_of_four_groups() {
+  parts = four_groups()
   for key in 0..2000 {
     answer = parts.lookup(key)
     confirm("{answer["d"]}" == "o11 and o16", "d")
     confirm(answer["c"].options() == ["o06", "o11", "o16"], "c")
     confirm(answer["a"].options() == ["o01", "o06", "o11", "o16"], "a")
+  }
+}
+
+fn a_part_replaced_in_every_key() {
+  var parts = four_groups()
+  confirm(parts.replace("d", "e").sorted() == List.filled_by(2000, key => key), "the keys listed")
+  for key in 0..2000 {
+    answer = parts.lookup(key)
+    confirm("{answer["e"]}" == "o11 and o16" and not answer.has("d"), "e in place of d")
+  }
+
+  for n in 0..200 {
+    confirm(parts.replace("unused {n}", "e").is_empty(), "an unused part")
   }
 }
 
@@ -149,6 +167,7 @@ fn answers_are_simplest_with_eight_options() {
 fn main() {
   tasks.isolated(limits: limits, one_of_twenty)
   tasks.isolated(limits: limits, one_in_each_of_four_groups)
+  tasks.isolated(limits: limits, a_part_replaced_in_every_key)
   tasks.isolated(limits: limits, the_longest_formula)
   tasks.isolated(limits: limits, a_rule_for_each_pair)
   tasks.isolated(limits: limits, answers_are_simplest_with_eight_options)
