@@ -2,6 +2,7 @@
 // after every small edit. It's left open, and its table only gains the nodes that an edit makes.
 
 import ./diagram { Diagram, equal_when_trees_are, mask_in }
+import ./lemmas { difference }
 import ./nodes { Id, Nodes }
 import ./table { Table, small_size }
 import ./tree { Tree }
@@ -49,6 +50,21 @@ pub fn Draft.overwrite(edit self, mask: Diagram<Bool>, marked: Bool, value: T) {
   }
 }
 
+// Turns `from` into `to` wherever `within` is true. Returns whether that changed anything.
+pub fn Draft.replace(edit self, from: T, to: T, within: Diagram<Bool>) -> Bool {
+  proved require from != to
+  claim @tree() == (old self).tree().replaced(from, to, within.tree())
+  claim result == (@tree() != (old self).tree())
+
+  mask = overwritten(@mask_of(from), within, marked: false, value: false)
+  if mask.top() is :leaf(false) { return false }
+
+  // A mask that isn't the false one is true somewhere, and the value changes there.
+  prove mask.tree().at(difference(mask.tree(), :leaf(false)))
+  @overwrite(mask, marked: true, value: to)
+  true
+}
+
 pub fn Draft.diagram(self) -> Diagram<T> {
   claim result.tree() == @tree()
 
@@ -69,7 +85,7 @@ pub fn Draft.get(self, choices: Map<Text, Bool>) -> T {
 }
 
 // Returns a mask that's true just where the tree has this value.
-pub fn Draft.mask_of(self, value: T) -> Diagram<Bool> {
+fn Draft.mask_of(self, value: T) -> Diagram<Bool> {
   claim result.tree() == @tree().mask_of(value)
 
   match self {

@@ -176,6 +176,14 @@ fn ruled(take map: Parts, name: Text, when: Condition) -> Parts {
   map
 }
 
+fn replaced(take map: Parts, from: Int, to: Int, when: Condition) -> Parts {
+  claim succeeds == (old map).options.knows(when)
+  claim if succeeds { result.is_replacement_in(old map, from, to, when) }
+
+  _ = map.replace(from, to, when)
+  map
+}
+
 // Makes the same choice and the same edit in both orders, and compares the maps.
 pub fn choosing_and_editing_commute(
   map: Parts,
@@ -250,6 +258,67 @@ pub fn adding_two_rules_commutes(map: Parts, names: [Text; 4], a: Condition, b: 
   a_first == b_first
 }
 
+pub fn choosing_and_replacing_commute(
+  map: Parts,
+  on: [Text],
+  off: [Text],
+  from: Int,
+  to: Int,
+  when: Condition,
+) -> Bool {
+  claim if map.choose(on, off) returns _ and map.options.knows(when) { succeeds and result }
+
+  chosen_first = replaced(map.choose(on, off), from, to, when)
+  replaced_first = replaced(map, from, to, when).choose(on, off)
+  prove every c: Combination {
+    when.at(chosen_first.with_choices(c)) == when.at(map.with_choices(chosen_first.with_choices(c)))
+  } by {
+    ignores_repeats(when.tree(), c, map.options.chosen, chosen_first.options.chosen)
+  }
+
+  prove identical(chosen_first.options, replaced_first.options)
+  prove every c: Combination { chosen_first.allows(c) == replaced_first.allows(c) }
+  prove every key: Text, c: Combination { chosen_first.at(key, c) == replaced_first.at(key, c) }
+  chosen_first == replaced_first
+}
+
+pub fn adding_a_rule_and_replacing_commute(
+  map: Parts,
+  names: [Text; 2],
+  rule: Condition,
+  from: Int,
+  to: Int,
+  when: Condition,
+) -> Bool {
+  claim if succeeds { result }
+
+  ruled_first = replaced(ruled(map, names[0], rule), from, to, when)
+  replaced_first = ruled(replaced(map, from, to, when), names[1], rule)
+  ruled_first == replaced_first
+}
+
+// Whatever is replaced, no product is left short of a part, or gains one.
+pub proof fn replacing_adds_and_removes_no_entry(
+  map: Parts,
+  from: Int,
+  to: Int,
+  when: Condition,
+  on: [Text],
+) {
+  claim if map.to_map(on) returns before and replaced(map, from, to, when) returns changed {
+    changed.to_map(on) returns after and every key: Text { after.has(key) == before.has(key) }
+  }
+}
+
+// Once a part has been replaced everywhere, no answer calls for it.
+pub proof fn a_part_replaced_everywhere_is_gone(map: Parts, from: Int, to: Int, key: Text) {
+  require from != to
+  claim if replaced(map, from, to, Condition.always()) returns changed
+      and changed.lookup(key) returns answer {
+    not answer.has(from)
+  }
+}
+
 // The other claims say nothing of a call that panics or never ends. This makes every call that a
 // user can, so add any new one here.
 pub fn every_call_comes_back(
@@ -259,6 +328,7 @@ pub fn every_call_comes_back(
   off: [Text],
   key: Text,
   value: Int?,
+  parts: [Int; 2],
   a: Condition,
   b: Condition,
   conditions: [Condition],
@@ -270,6 +340,7 @@ pub fn every_call_comes_back(
   _ = (map.allowed(), map.forced_on(), map.forced_off())
   _ = ruled(map, key, a) catch _ {}
   _ = edited(map, key, value, a) catch _ {}
+  _ = replaced(map, parts[0], parts[1], a) catch _ {}
   _ = map.choose(on, off) catch _ {}
   _ = map.to_map(on) catch _ {}
   _ = map.get(key, on) catch _ {}

@@ -97,6 +97,19 @@ pub spec fn Tree.mask_of(self, value: T) -> Tree<Bool> {
   }
 }
 
+// Returns a tree that has `to` wherever this one has `from` and `within` is true.
+pub spec fn Tree.replaced(self, from: T, to: T, within: Tree<Bool>) -> Tree<T> {
+  claim every c: Combination {
+    result.at(c) == if @at(c) == from and within.at(c) { to } else { @at(c) }
+  }
+
+  claim every option: Text {
+    if result.mentions(option) { @mentions(option) or within.mentions(option) }
+  }
+
+  @overwritten(@mask_of(from).overwritten(within, false, false), true, to)
+}
+
 // The tree's meaning: its value in a combination.
 pub spec fn Tree.at(self, c: Combination) -> T {
   match self {

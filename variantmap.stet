@@ -169,12 +169,38 @@ pub fn VariantMap.replace(
   take new_value: V,
   when: Condition = Condition.always(),
 ) -> List<K> fails OptionError {
+  claim succeeds == (old @options).knows(when)
+  claim if fails error { @options.is_fault_of_edit(error, when) }
+  claim if succeeds {
+    @is_replacement_in(old self, old old_value, old new_value, when)
+  } else {
+    identical(self, old self)
+  }
+
+  claim if succeeds {
+    every key: K {
+      result.has(key) == any c: Combination { @allows(c) and @at(key, c) != (old self).at(key, c) }
+    }
+  }
+
+  claim if succeeds { result.all_distinct(key => key) }
+
   @options.check_known(when)
   if old_value == new_value { return [] }
 
   // The rules needn't narrow the condition, since no key has a value in a forbidden combination.
   within = when.restricted(@options.chosen)
-  replace_within(edit @drafts, Frozen.of(old_value), Frozen.of(new_value), within)
+  changed = replace_within(edit @drafts, Frozen.of(old_value), Frozen.of(new_value), within)
+
+  // A key whose tree has changed differs from what it was somewhere.
+  prove every key in changed {
+    any c: Combination { @allows(c) and @at(key, c) != (old self).at(key, c) }
+  } by {
+    c = difference(@tree_of(key), (old self).tree_of(key))
+    prove @allows(c) and @at(key, c) != (old self).at(key, c)
+  }
+
+  changed
 }
 
 fn replace_within<K: Key + Copy + Owned, V: Key + Copy + Owned>(
@@ -183,13 +209,32 @@ fn replace_within<K: Key + Copy + Owned, V: Key + Copy + Owned>(
   new_value: Frozen<V>,
   when: Condition,
 ) -> List<K> {
+  proved require old_value != new_value
+  proved require every _, draft in drafts { draft.tree() is not :leaf(none) }
+  claim every _, draft in drafts { draft.tree() is not :leaf(none) }
+  claim every key: K { drafts.has(key) == (old drafts).has(key) }
+  claim every key, draft in drafts {
+    draft.tree() == tree_in(old drafts, key).replaced(some(old_value), some(new_value), when.tree())
+  }
+
+  claim every key: K {
+    result.has(key) == (tree_in(drafts, key) != tree_in(old drafts, key))
+  }
+
+  claim result.all_distinct(key => key)
+
   var changed = List<K>()
   for key, edit draft in drafts {
-    mask = when.and(Condition.of(draft.mask_of(some(old_value))))
-    if mask.is_possible() {
-      draft.overwrite(mask.diagram, marked: true, value: some(new_value))
-      changed.push(key)
+    invariant changed.all_distinct(listed => listed)
+    invariant every listed in changed { not _rest.has(listed) }
+    invariant every other: K {
+      changed.has(other) == (tree_in(drafts, other) != tree_in(old drafts, other))
     }
+
+    // The key is present somewhere, and stays present there.
+    spec present = difference(draft.tree(), :leaf(none))
+    if draft.replace(some(old_value), some(new_value), when.diagram) { changed.push(key) }
+    prove draft.tree().at(present) is not none
   }
 
   changed
@@ -465,6 +510,27 @@ pub spec fn VariantMap.is_edit_of(
           value
         } else {
           before.at(other, c)
+        }
+    }
+}
+
+// Whether this map is `before`, except that the old value has become the new one wherever the
+// condition holds.
+pub spec fn VariantMap.is_replacement_in(
+  self,
+  before: VariantMap<K, V>,
+  old_value: V,
+  new_value: V,
+  when: Condition,
+) -> Bool {
+  identical(@options, before.options)
+    and identical(@rules, before.rules)
+    and every key: K, c: Combination {
+      @at(key, c)
+        == if before.at(key, c) == some(old_value) and when.at(@with_choices(c)) {
+          some(new_value)
+        } else {
+          before.at(key, c)
         }
     }
 }
