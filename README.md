@@ -35,6 +35,7 @@ demo/main.stet is a longer example.
 | `add_rule(name, when)` | Forbids the combinations that don't meet the condition. See [Rules](#rules). |
 | `insert(key, value, when)` | Sets the key wherever the condition holds, over any earlier edit. Without `when`, that's everywhere. |
 | `remove(key, when)` | Makes the key absent wherever the condition holds. |
+| `replace(old_value, new_value, when)` | Gives every key the new value wherever it has the old one and the condition holds, and lists the keys that changed. See [Replacing a value](#replacing-a-value). |
 | `lookup(key)` | Returns a `Map<V?, Condition>` of each value that the key can have. `none` stands for absence. |
 | `choose(on, off)` | Returns a smaller map with those options fixed, and the same rules. It remembers the choices, so once `sport` is on, an edit under `sport` applies everywhere, and one under `not sport` does nothing. |
 | `to_map(on)` | Returns the ordinary Map in which those options are on, and all other open ones are off. |
@@ -55,6 +56,34 @@ A call that's refused changes nothing, and fails with the first of these that ap
 Two maps are `==` if they have the same options, the same choices, the same allowed combinations and the same entries in each of those, however their rules are named or worded.
 
 Keys and values can be of any owned type that can be copied and be a Map's key. That leaves out Maps, Sets and floats, so keep a price as a Decimal.
+
+## Replacing a value
+`replace` changes a value wherever it's used, or only under a condition if you give one. It returns the keys that changed in some allowed combination, each once and in no particular order.
+
+```stet
+import local/variantmap { Condition, VariantMap }
+
+fn main() {
+  var bolts = VariantMap<Text, Text>.new(["sport", "towbar"])
+  bolts.insert("wheel", "B1")
+  bolts.insert("wheel", "B2", when: Condition.on("sport"))
+  bolts.insert("hitch", "B1", when: Condition.on("towbar"))
+  bolts.insert("seat", "B3")
+
+  // Prints "reissue hitch", and "reissue wheel".
+  for key in bolts.replace("B1", "B9").sorted() { Console.print("reissue {key}") }
+
+  // Prints "B2 if sport", and "B9 if not sport".
+  for value, when in bolts.lookup("wheel") { Console.print("{value else "absent"} if {when}") }
+
+  // A sport wheel has no B9, so this only prints "reissue hitch".
+  for key in bolts.replace("B9", "B2", when: Condition.on("sport")) { Console.print("reissue {key}") }
+}
+```
+
+The condition is read as an insert's is, and one that depends on an unknown option is refused even if there's nothing to replace. Replacing a value by itself, or one that no key has there, lists no keys. Copies of the map, and maps made by `choose`, aren't affected.
+
+After a replacement with no condition, a lookup reads as it did, with the new value in the old one's place. **But if a key had both values, their two entries become one,** since a lookup gives each value once. Replacing it back won't part them again.
 
 ## Rules
 A combination is *allowed* if it agrees with the map's choices and meets all its rules. A map stands for those combinations alone, and always has at least one. You can add a rule at any time, and an edit that no allowed combination meets changes nothing.
@@ -117,6 +146,8 @@ We measured these with twenty options and no rules. An edit's time includes buil
 | 1 | A value for each combination of 14 options | 12 µs | 30 ms | 28 MB |
 | 1 | A value for each combination of all twenty | 30 µs | 5 s | 2.1 GB |
 
+`replace` reads every branch of every key, and edits only the keys that change. With four edits in each of 20,000 keys, it took 2 ms to find nothing and 20 ms to change them all. It took about as long, or less, for 2,000 such keys with exactly one option on in each of four groups, and 0.1 s for the last row's key.
+
 **Some keys are still large.** Nothing limits them, so many such keys, or one with more options, can use up your memory.
 - A key with a different value in every combination has nothing to share, and doubles with each option. One whose values follow no pattern shares little.
 - A key can double with each pair of options that act together, if the pairs interleave in the order of names. Ten inserts under "o01 and o11", "o02 and o12" and so on make about 2,000 branches, and a lookup then takes a millisecond.
@@ -140,13 +171,15 @@ A map with no rules pays nothing that we could measure, and rules are only meant
 
 Adding one more rule to those maps took from 7 to 230 µs a key. A group is cheapest if its names sort together, as `paint_red` and `paint_blue` do.
 
-**A lookup is slow if the rules follow no pattern and an answer needs about ten options or more,** as in the last row. The search then has to rule out most of the smaller sets of options one by one. `get`, `to_map` and `keys` don't search.
+**A lookup is slow if the rules follow no pattern and an answer needs about ten options or more,** as in the last row. The search then has to rule out most of the smaller sets of options one by one. `get`, `to_map`, `keys` and `replace` don't search.
 
 ## What's proved
 Of a map, where a combination means an allowed one:
-- An edit changes its key in just the combinations that meet its condition, and changes no other key.
+- An insert or a removal changes its key in just the combinations that meet its condition, and changes no other key.
+- A replacement leaves each combination's entries as they were, except that the old value becomes the new one if the combination meets the condition. So no combination gains or loses a key, and a value that's been replaced everywhere by another is in no lookup.
+- A replacement lists just the keys that changed in some combination, each once.
 - It always has a combination, and `allowed` holds in just those that meet all its rules. Adding a rule forbids just those that break it, and changes no value in the rest.
-- A choice and an edit, a rule and an edit, a rule and a choice, or two rules give equal maps in either order, if neither is refused.
+- A choice and an edit, a rule and an edit, a rule and a choice, or two rules give equal maps in either order, if neither is refused. An edit here is an insert, a removal or a replacement.
 - A lookup's conditions never overlap, and together cover every combination, including absence. Each holds exactly where the key has that value, and each value does occur.
 - Asking each of a lookup's conditions whether it `holds` picks out the value that `get` gives for those options, and no other.
 - Each of a lookup's conditions names as few options as any that picks out the same combinations.
@@ -169,9 +202,10 @@ The laws are in proved.stet, and the rest are claims on the functions. They spea
 ## What's only tested
 - That `terms` has nothing to spare: no term, and no option in a term, could be left out.
 - That a lookup's terms have nothing to spare in the allowed combinations, which single option wins a tie, and that equal maps with rules give equal answers.
+- That after a replacement with no condition, a lookup's conditions are worded as they were. Which allowed combinations they pick out is proved.
 - That a printed formula is just those terms, and so names no needless option, and where it puts its parentheses, quotes and `and`s.
 - That `open_options`, `forced_on` and `forced_off` keep the order in which the options were declared, that `:forbidden` keeps the order of the rules, and the wording of errors.
 - That twenty single-option edits, and conditions on how many options are on, are cheap in any order, and that replaced branches don't pile up.
 - That a call only copies the values that it's given or returns.
 
-The tests compare the package with a plain model that replays the edits, rules and choices in every combination of four options, and try terms and printing on generated conditions over twenty. test/full_size.stet runs a large catalog and the longest formula with twenty options, and one condition with a thousand. test/paint_colours.stet holds six catalogs to 3 seconds and 200 MB each. test/rules_at_size.stet holds catalogs with rules to 10 seconds and 200 MB each, and checks answers over eight options against every set of them.
+The tests compare the package with a plain model that replays the edits, rules and choices in every combination of four options, and try terms and printing on generated conditions over twenty. test/full_size.stet runs a large catalog and the longest formula with twenty options, and one condition with a thousand. test/paint_colours.stet holds six catalogs to 3 seconds and 200 MB each. test/rules_at_size.stet holds catalogs with rules, and a replacement in 2,000 keys, to 10 seconds and 200 MB each, and checks answers over eight options against every set of them.
