@@ -77,7 +77,9 @@ fn main() {
   for value, when in bolts.lookup("wheel") { Console.print("{value else "absent"} if {when}") }
 
   // A sport wheel has no B9, so this only prints "reissue hitch".
-  for key in bolts.replace("B9", "B2", when: Condition.on("sport")) { Console.print("reissue {key}") }
+  for key in bolts.replace("B9", "B2", when: Condition.on("sport")) {
+    Console.print("reissue {key}")
+  }
 }
 ```
 
