@@ -176,32 +176,41 @@ Adding one more rule to those maps took from 7 to 230 µs a key. A group is chea
 **A lookup is slow if the rules follow no pattern and an answer needs about ten options or more,** as in the last row. The search then has to rule out most of the smaller sets of options one by one. `get`, `to_map`, `keys` and `replace` don't search.
 
 ## What's proved
-Of a map, where a combination means an allowed one:
-- An insert or a removal changes its key in just the combinations that meet its condition, and changes no other key.
-- A replacement leaves each combination's entries as they were, except that the old value becomes the new one if the combination meets the condition. So no combination gains or loses a key, and a value that's been replaced everywhere by another is in no lookup.
-- A replacement lists just the keys that changed in some combination, each once.
-- It always has a combination, and `allowed` holds in just those that meet all its rules. Adding a rule forbids just those that break it, and changes no value in the rest.
-- A choice and an edit, a rule and an edit, a rule and a choice, or two rules give equal maps in either order, if neither is refused. An edit here is an insert, a removal or a replacement.
-- A lookup's conditions never overlap, and together cover every combination, including absence. Each holds exactly where the key has that value, and each value does occur.
-- Asking each of a lookup's conditions whether it `holds` picks out the value that `get` gives for those options, and no other.
-- Each of a lookup's conditions names as few options as any that picks out the same combinations.
-- If the rules forbid nothing, and a lookup's condition depends on an option or one of its terms names it, there's a combination in which switching that option alone changes the key's value.
-- `choose` changes no value in the combinations that are left, and no lookup depends on a chosen option afterward. `to_map` and `get` give their combination's values.
-- `keys` lists just the keys that are present somewhere, and `open_options` just the options that haven't been chosen, each once. `forced_on` and `forced_off` list just the open options that every combination sets that way, each once.
-- Maps are `==` just when they have the same options, the same choices, the same combinations and the same entries in each.
-- A call is refused just when the table of errors says. The error names an option that's at fault, the name that's taken, the first rule that's broken, or rules that leave no combination and have none to spare. A refused edit or rule changes nothing.
+In these rules about a map, a combination means an allowed one. An edit is an insert, a removal or a replacement.
 
-Of a condition, with any number of options:
+Changing a map:
+- An insert or a removal changes its key in just the combinations that meet its condition, and changes no other key.
+- A replacement turns the old value into the new one in the combinations that meet its condition, and changes nothing else. So no combination gains or loses a key, and once a value has been replaced everywhere by another, no lookup gives it.
+- A replacement lists just the keys that changed in some combination, each once.
+- Adding a rule forbids just the combinations that break it. Neither that nor `choose` changes a value in the combinations that are left, and at least one is always left.
+- A choice and an edit, a rule and an edit, a rule and a choice, or two rules give equal maps in either order, if neither is refused.
+
+Looking up a key:
+- In each combination, exactly one of a lookup's conditions holds: the one for the key's value there, or for its absence. Each value that's listed does occur.
+- If `get` accepts a list of options, then asking each condition whether it `holds` for them picks out the value that `get` gives, and no other.
+- Each condition names as few options as any that picks out the same combinations, and never depends on a chosen option.
+- If the rules forbid nothing, a condition and its terms only name options that make a difference: in some combination, switching that option alone changes the key's value.
+
+The map's other calls:
+- `to_map` and `get` give their combination's values.
+- `allowed` holds just where all the map's rules are met.
+- `keys` lists just the keys that are present somewhere, and `open_options` just the options that haven't been chosen. `forced_on` and `forced_off` list just the open options that every combination sets that way. None of them lists anything twice.
+- Maps are `==` just when they have the same options, the same choices, the same combinations and the same entries in each.
+- A call is refused just when the table of errors says, with one gap: two rules never share a name, but it's only tested that a free name is never refused as taken.
+- An error names what's at fault: an option, the new rule's name, the first rule that's broken, or rules that leave no combination and have none to spare. A refused edit or rule changes nothing.
+
+Conditions, with any number of options:
 - The ways to build one mean what the table says, and conditions are `==` just when they mean the same.
 - `holds` answers truly for any list of names. `options` lists just those that make a difference, each once and in order of name.
-- It holds exactly where one of its `terms` is met.
+- A condition holds exactly where at least one of its `terms` is met.
 - Its printed formula is true exactly where it holds, whatever its options are called, so different conditions never print alike. reading.stet defines how a formula is read.
 
-Of both, no key or condition stores the same branch twice. Every call in the tables ends, as does `==`, and doesn't panic unless it runs out of memory or stack. Nothing is proved about how much time or memory a call takes.
+No key or condition stores the same branch twice. Every call in the tables ends, as does `==`, and doesn't panic unless it runs out of memory or stack. Nothing is proved about how much time or memory a call takes.
 
 The laws are in proved.stet, and the rest are claims on the functions. They speak of the plain trees in tree.stet, which the code that shares branches is proved to agree with. A map's proofs are checked for Text keys and Int values, and for the other types that the demo and the scripts give each call.
 
 ## What's only tested
+- That `add_rule` only gives `:name_taken` for a name that one of the map's rules has.
 - That `terms` has nothing to spare: no term, and no option in a term, could be left out.
 - That a lookup's terms have nothing to spare in the allowed combinations, which single option wins a tie, and that equal maps with rules give equal answers.
 - That after a replacement with no condition, a lookup's conditions are worded as they were. Which allowed combinations they pick out is proved.
