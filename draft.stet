@@ -6,11 +6,17 @@ import ./lemmas { difference }
 import ./nodes { Id, Nodes }
 import ./table { Table, small_size }
 import ./tree { Tree }
+import ./uses { Uses }
 
 // `==` would tell two drafts of the same tree apart, so use `has_same_tree`.
 pub type Draft<T: Key + Copy + Owned> = settled(Diagram<T>) | open(Box<Workspace<T>>)
 
-pub type Workspace<T: Key + Copy + Owned> { table: Table<T>, root: Id, first_size: Size }
+pub type Workspace<T: Key + Copy + Owned> {
+  table: Table<T>,
+  root: Id,
+  uses: Uses,
+  first_size: Size,
+}
   claim @root < @table.nodes.list.size
 
 // Returns a diagram that has `value` wherever `mask` is `marked`, and is like this one elsewhere.
@@ -115,7 +121,8 @@ fn Workspace.of(original: Diagram<T>) -> Workspace<T> {
   claim result.tree() == original.tree()
 
   start = Table.of(original.nodes.copy_with_room())
-  Workspace { table: start, root: original.root(), first_size: original.nodes.list.size }
+  uses = Uses.of(start.nodes, original.root())
+  Workspace { table: start, root: original.root(), uses, first_size: original.nodes.list.size }
 }
 
 fn Workspace.overwrite(edit self, mask: Diagram<Bool>, marked: Bool, value: T) {
@@ -124,14 +131,16 @@ fn Workspace.overwrite(edit self, mask: Diagram<Bool>, marked: Bool, value: T) {
   leaf = @table.leaf(value)
   change = Change<T> { masks: mask.nodes, marked, leaf, value: proof_only(value) }
   var done = Map<(Id, Id), Id>()
-  @root = change.apply(edit @table, @root, mask.root(), edit done)
+  root = change.apply(edit @table, @root, mask.root(), edit done)
+  _ = @uses.move_root(@table.nodes, @root, root)
+  @root = root
 }
 
-// Settling frees the nodes and values that edits have replaced. Once a table has grown by half,
-// that costs about as much as those edits did.
+// Settling frees the nodes and values that edits have replaced. Once a table is half as large
+// again as it was, or as the tree now is, that costs about as much as making those nodes did.
 fn Workspace.is_due_to_settle(self) -> Bool {
-  list = @table.nodes.list
-  list.size <= small_size or list.size - @first_size >= @first_size / 2 or list[@root] is :leaf(_)
+  (size, needed) = (@table.nodes.list.size, min(@first_size, @uses.size))
+  size <= small_size or size - needed >= needed / 2
 }
 
 fn Workspace.diagram(self) -> Diagram<T> { Diagram.of(@table.nodes, @root) }
