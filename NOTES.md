@@ -20,9 +20,9 @@ A combination is *allowed* if it agrees with a map's choices and meets all of th
 12. A refusal for one combination names the first rule that it breaks. One for a choice or a new rule names rules that together leave no combination, none of which could be left out, in the order that they were added.
 13. A replacement leaves each allowed combination's parts list as it was, except that the old value becomes the new one if the combination meets the condition.
 14. A replacement lists exactly the keys that changed in some allowed combination, each once.
+15. The memory that a key takes, and the time of later calls, follow what it holds now and not what it once held, with or without rules.
 
 ## Other rules
-- A key of over 64 branches may keep replaced values in memory until edits have made it half as large again, or have left it with a single value.
 - A printed condition puts an option's name in double quotes unless it's one word of ASCII letters, digits, `_` and `-`, and isn't `and`, `or`, `not`, `always` or `never`. Only `"` and `\` are escaped there, and an error's message escapes nothing.
 - The order of the entries in `keys()`, `to_map`, a lookup and a replacement's list isn't promised, and may differ between maps that are `==`.
 - An option that's declared twice, or chosen the same way twice, counts once.

@@ -150,6 +150,10 @@ We measured these with twenty options and no rules. An edit's time includes buil
 
 `replace` reads every branch of every key, and edits only the keys that change. With four edits in each of 20,000 keys, it took 2 ms to find nothing and 20 ms to change them all. It took about as long, or less, for 2,000 such keys with exactly one option on in each of four groups, and 0.1 s for the last row's key.
 
+**A key's memory follows what it holds now,** and so does the time of later calls, with or without rules. A key lets go of a value as soon as it has it in no allowed combination, which frees the value unless another key or map shares it.
+
+To keep edits quick, a key of over 40 branches may hold back old branches, but **always fewer than half as many as it has now.** It then keeps an index too, and we measured about 210 bytes a branch in all, against 33 without, apart from the values. And like an ordinary Map, the map keeps a removed key's place for a later key. `choose()` with no options returns a map that holds nothing back.
+
 **Some keys are still large.** Nothing limits them, so many such keys, or one with more options, can use up your memory.
 - A key with a different value in every combination has nothing to share, and doubles with each option. One whose values follow no pattern shares little.
 - A key can double with each pair of options that act together, if the pairs interleave in the order of names. Ten inserts under "o01 and o11", "o02 and o12" and so on make about 2,000 branches, and a lookup then takes a millisecond.
@@ -216,7 +220,8 @@ The laws are in proved.stet, and the rest are claims on the functions. They spea
 - That after a replacement with no condition, a lookup's conditions are worded as they were. Which allowed combinations they pick out is proved.
 - That a printed formula is just those terms, and so names no needless option, and where it puts its parentheses, quotes and `and`s.
 - That `open_options`, `forced_on` and `forced_off` keep the order in which the options were declared, that `:forbidden` keeps the order of the rules, and the wording of errors.
-- That twenty single-option edits, and conditions on how many options are on, are cheap in any order, and that replaced branches don't pile up.
+- That twenty single-option edits, and conditions on how many options are on, are cheap in any order.
+- That a key lets go of every value that it has lost, and how many old branches it holds back. That it never lets go of one that it still has is proved.
 - That a call only copies the values that it's given or returns.
 
 The tests compare the package with a plain model that replays the edits, rules and choices in every combination of four options, and try terms and printing on generated conditions over twenty. test/full_size.stet runs a large catalog and the longest formula with twenty options, and one condition with a thousand. test/paint_colours.stet holds six catalogs to 3 seconds and 200 MB each. test/rules_at_size.stet holds catalogs with rules, and a replacement in 2,000 keys, to 10 seconds and 200 MB each, and checks answers over eight options against every set of them.

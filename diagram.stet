@@ -1,11 +1,12 @@
 // A decision tree as it's stored, with one node for each different branch.
 
-part copier, restricting, splitting
+part copier, filling, proofs/filling, restricting, splitting
 
-import ./lemmas { ignores_other_choices }
+import ./lemmas { difference, ignores_other_choices, is_canonical }
 import ./nodes { Fork, Id, Node, Nodes }
+import ./slots { Slot, Slots }
 import ./table { Table }
-import ./tree { Tree, branch }
+import ./tree { Combination, Tree, branch }
 
 // The nodes are always laid out in the same order, so `==` and a hash go by what a diagram means.
 pub type Diagram<T: Key + Copy + Owned> { pub readonly nodes: Frozen<Nodes<T>> }
@@ -99,6 +100,12 @@ spec fn laid_out<T: Key + Copy + Owned>(listed: [Tree<T>], whole: Tree<T>) -> [T
       if part.mentions(option) { whole.mentions(option) }
     }
   }
+
+  claim every part in result {
+    if part is :leaf(value) { listed.has(part) or whole.mask_of(value) != :leaf(false) }
+  }
+
+  claim listed.is_prefix_of(result)
 
   if listed.has(whole) { return listed }
   :split(split) = whole else return listed + [whole]

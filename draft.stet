@@ -1,23 +1,18 @@
 // Edits a diagram. Laying one out takes time for each of its nodes, so a large one isn't laid out
 // after every small edit. It's left open, and its table only gains the nodes that an edit makes.
 
-import ./diagram { Diagram, equal_when_trees_are, mask_in }
-import ./lemmas { difference }
+part workspace
+
+import ./diagram { Diagram, emptied, equal_when_trees_are, filled, mask_in }
+import ./lemmas { difference, is_canonical }
 import ./nodes { Id, Nodes }
+import ./slots { Slot, Slots }
 import ./table { Table, small_size }
 import ./tree { Tree }
-import ./uses { Uses }
+import ./uses { Uses, ignores_later_nodes }
 
 // `==` would tell two drafts of the same tree apart, so use `has_same_tree`.
 pub type Draft<T: Key + Copy + Owned> = settled(Diagram<T>) | open(Box<Workspace<T>>)
-
-pub type Workspace<T: Key + Copy + Owned> {
-  table: Table<T>,
-  root: Id,
-  uses: Uses,
-  first_size: Size,
-}
-  claim @root < @table.nodes.list.size
 
 // Returns a diagram that has `value` wherever `mask` is `marked`, and is like this one elsewhere.
 pub fn overwritten<T: Key + Copy + Owned>(
@@ -28,22 +23,28 @@ pub fn overwritten<T: Key + Copy + Owned>(
 ) -> Diagram<T> {
   claim result.tree() == original.tree().overwritten(mask.tree(), marked, value)
 
-  var edited: Draft<T> = :settled(original)
-  edited.overwrite(mask, marked, value)
-  edited.diagram()
+  if original.top() is :leaf(only) and only == value { return original }
+  if mask.top() is :leaf(everywhere) {
+    return if everywhere == marked { Diagram.leaf(value) } else { original }
+  }
+
+  var edited = Table.of(original.nodes.copy_with_room())
+  root = overwrite_in(edit edited, original.root(), mask, marked, value)
+  Diagram.of(edited.nodes, root)
 }
 
 // Gives the tree this value wherever `mask` is `marked`.
 pub fn Draft.overwrite(edit self, mask: Diagram<Bool>, marked: Bool, value: T) {
   claim @tree() == (old self).tree().overwritten(mask.tree(), marked, value)
 
-  if @is_always(value) { return }
   if mask.top() is :leaf(everywhere) {
     if everywhere == marked { self = :settled(Diagram.leaf(value)) }
     return
   }
 
   match edit self {
+    :settled(original) if original.nodes.list.size <= small_size =>
+      self = :settled(overwritten(original, mask, marked, value))
     :settled(original) => {
       var space = Workspace.of(original)
       space.overwrite(mask, marked, value)
@@ -86,7 +87,7 @@ pub fn Draft.get(self, choices: Map<Text, Bool>) -> T {
 
   match self {
     :settled(whole) => whole.get(choices)
-    :open(space) => space.table.nodes.get(space.root, choices)
+    :open(space) => space.get(choices)
   }
 }
 
@@ -96,7 +97,7 @@ fn Draft.mask_of(self, value: T) -> Diagram<Bool> {
 
   match self {
     :settled(whole) => mask_in(whole.nodes.value, whole.root(), value)
-    :open(space) => mask_in(space.table.nodes, space.root, value)
+    :open(space) => space.mask_of(value)
   }
 }
 
@@ -105,7 +106,7 @@ pub fn Draft.is_always(self, value: T) -> Bool {
 
   match self {
     :settled(whole) => whole.top() is :leaf(only) and only == value
-    :open(space) => space.table.nodes.list[space.root] is :leaf(only) and only == value
+    :open(space) => space.is_always(value)
   }
 }
 
@@ -117,33 +118,23 @@ pub fn Draft.has_same_tree(self, other: Draft<T>) -> Bool {
   ours == theirs
 }
 
-fn Workspace.of(original: Diagram<T>) -> Workspace<T> {
-  claim result.tree() == original.tree()
+// Adds the tree at `root` again, with this value wherever `mask` is `marked`.
+fn overwrite_in<T: Key + Copy + Owned>(
+  edit into: Table<T>,
+  root: Id,
+  mask: Diagram<Bool>,
+  marked: Bool,
+  value: T,
+) -> Id {
+  proved require root < into.trees().size
+  claim into.extends(old into)
+  claim into.has(result, (old into).trees()[root].overwritten(mask.tree(), marked, value))
 
-  start = Table.of(original.nodes.copy_with_room())
-  uses = Uses.of(start.nodes, original.root())
-  Workspace { table: start, root: original.root(), uses, first_size: original.nodes.list.size }
-}
-
-fn Workspace.overwrite(edit self, mask: Diagram<Bool>, marked: Bool, value: T) {
-  claim @tree() == (old self).tree().overwritten(mask.tree(), marked, value)
-
-  leaf = @table.leaf(value)
+  leaf = into.leaf(value)
   change = Change<T> { masks: mask.nodes, marked, leaf, value: proof_only(value) }
   var done = Map<(Id, Id), Id>()
-  root = change.apply(edit @table, @root, mask.root(), edit done)
-  _ = @uses.move_root(@table.nodes, @root, root)
-  @root = root
+  change.apply(edit into, root, mask.root(), edit done)
 }
-
-// Settling frees the nodes and values that edits have replaced. Once a table is half as large
-// again as it was, or as the tree now is, that costs about as much as making those nodes did.
-fn Workspace.is_due_to_settle(self) -> Bool {
-  (size, needed) = (@table.nodes.list.size, min(@first_size, @uses.size))
-  size <= small_size or size - needed >= needed / 2
-}
-
-fn Workspace.diagram(self) -> Diagram<T> { Diagram.of(@table.nodes, @root) }
 
 // One edit, whose value is at `leaf` in the table.
 type Change<T: Key + Copy + Owned> {
@@ -185,11 +176,9 @@ fn Change.apply(self, edit into: Table<T>, id: Id, mask: Id, edit done: Map<(Id,
 pub spec fn Draft.tree(self) -> Tree<T> {
   match self {
     :settled(whole) => whole.tree()
-    :open(space) => space.tree()
+    :open(space) => space.tree
   }
 }
-
-spec fn Workspace.tree(self) -> Tree<T> { @table.trees()[@root] }
 
 spec fn Change.gives(self, made: Id, id: Id, mask: Id, trees: [Tree<T>]) -> Bool {
   made < trees.size

@@ -47,7 +47,11 @@ test "a draft agrees with a list of values as it's opened and settled" {
     for option in 0..option_count { choices["{option}"] = is_on(bits, option) }
     expect edited.get(choices) == value
     expect edited.diagram() == diagram_of(values)
-    if edited is :open(_) { times_open += 1 }
+    if edited is :open(space) {
+      times_open += 1
+      expect Set.of(space.slots.values.filter_map(held => held)) == Set.of(values)
+      expect 2 * space.table.nodes.list.size < 3 * diagram_of(values).nodes.list.size
+    }
   }
 
   expect times_open > 100
@@ -64,7 +68,7 @@ test "a long run of edits doesn't pile up the nodes that it replaces" {
   }
 }
 
-test "a value's mask says where it is now, though an open draft keeps what it has overwritten" {
+test "a value's mask says where it is now, though an open draft keeps its old nodes" {
   var values = List.filled_by(combination_count, combination => combination % 200)
   var edited: Draft<Int> = :settled(diagram_of(values)), times_open = 0
   for combination in 0..combination_count {

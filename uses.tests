@@ -19,7 +19,7 @@ test "the nodes in use are those of the root's diagram, wherever the root moves"
     gone = values_under(built.nodes, root).difference(values_under(built.nodes, level[0]))
     lost = uses.move_root(built.nodes, root, level[0])
     root = level[0]
-    expect lost.map(id => built.nodes.get(id, Map())).sorted() == gone.keys().sorted()
+    expect lost.sorted() == gone.keys().sorted()
     expect uses.size == Diagram.of(built.nodes, root).nodes.list.size
   }
 }

@@ -50,6 +50,10 @@ VariantMap<K, V> is Equal {
         and (every c: Combination { @allows(c) == other.allows(c) })
         and every key: K, c: Combination { @at(key, c) == other.at(key, c) })
 
+    // A law that uses `==` can only rely on the claim above if the call returns.
+    claim terminates
+    claim never panics except ["deep recursion"]
+
     proof same_trees_when_they_agree(self, other)
     proof same_rules_when_they_agree(@rules, other.rules)
     @options == other.options

@@ -303,7 +303,7 @@ test "a copy of a large key is edited alone, and can be removed without a trace"
   expect map.keys().is_empty() and map == numbered([]) and map != original and original != map
 }
 
-test "a large key isn't listed for a value that it has lost, but still keeps in memory" {
+test "a large key isn't listed for a value that it has lost, though it still keeps that leaf" {
   original = numbered(List.filled_by(256, number => number))
   var map = copy original
   expect map.replace(5, -5) == [0] and map.drafts[0] is :open(_)

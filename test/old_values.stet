@@ -87,6 +87,17 @@ fn spelling(number: Int, count: Size) -> Condition {
   }))
 }
 
+// Here the old drawings are few beside the key's branches and values, but outweigh them all.
+fn one_drawing_revised_in_a_large_key() {
+  var parts = new_parts()
+  for number in 0..1 << 14 { parts.insert(0, "{number}", spelling(number, 14)) }
+  for revision in 0..2000 {
+    parts.insert(0, drawing(revision, "o01").repeat(10), spelling(1, 14))
+  }
+
+  confirm(parts.get(0, ["o01"]) == drawing(1999, "o01").repeat(10), "the last revision")
+}
+
 fn replacements_in_a_key_that_was_large() {
   var parts = new_parts()
   parts.add_rule("needs", Condition.on("o20").or(Condition.off("o19")))
@@ -108,5 +119,6 @@ fn main() {
   tasks.isolated(limits: limits, grey_with_a_rule_that_no_edit_names)
   tasks.isolated(limits: limits, two_short_values)
   tasks.isolated(limits: limits, removed_in_all_but_one_colour)
+  tasks.isolated(limits: limits, one_drawing_revised_in_a_large_key)
   tasks.isolated(limits: tasks.Limits { cpu: :total(10s) }, replacements_in_a_key_that_was_large)
 }
