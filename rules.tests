@@ -1,7 +1,19 @@
+import random
 import ./model { Formula, combinations }
 
 fn leave_a_combination(formulas: [Formula]) -> Bool {
   combinations().any(on => formulas.all(formula => formula.is_true(on)))
+}
+
+// Going from the last rule to the first, drops each that the rest can do without.
+fn positions_in_conflict(formulas: [Formula]) -> List<Int> {
+  var kept = List.filled_by(formulas.size, at => at)
+  for spare in reverse 0..formulas.size {
+    rest = kept.filter(at => at != spare)
+    if not leave_a_combination(rest.map(at => formulas[at])) { kept = rest }
+  }
+
+  kept
 }
 
 // Each rule is named after its position, and one that's refused is left out.
@@ -15,6 +27,7 @@ test "a rule is refused just if it leaves nothing, and names a conflict with no 
       :forbidden(names) = error else fail error
       positions = names.filter_map(name => name.to_int())
       expect positions.is_sorted() and positions.last() == kept.size
+      expect positions == positions_in_conflict(all)
       named = positions.map(at => all[at])
       expect not leave_a_combination(named)
       for at, _ in named { expect leave_a_combination(named[..at] + named[at + 1..]) }
@@ -27,6 +40,22 @@ test "a rule is refused just if it leaves nothing, and names a conflict with no 
       expect rules.allowed.holds(on) == kept.all(rule => rule.is_true(on))
     }
   }
+}
+
+// Generated formulas seldom conflict in more than one way. These rules each forbid up to three
+// combinations, so it takes many to leave none, and they overlap.
+test "of many conflicts, a refusal names the one that does without the later rules" (seed: u8) {
+  var rng = random.new(seed), formulas = List<Formula>(), rules = List<Rule>()
+  while leave_a_combination(formulas) {
+    forbidden = (1 << rng.below(16)) | (1 << rng.below(16)) | (1 << rng.below(16))
+    formula = Formula.truth_table(~u16(forbidden))
+    rules.push(Rule { name: "{formulas.size}", when: formula.condition() })
+    formulas.push(formula)
+  }
+
+  // A choice can leave nothing before the last rule is reached.
+  rules.push(Rule { name: "later", when: Condition.on("a") })
+  expect conflict(rules) == positions_in_conflict(formulas).map(at => "{at}")
 }
 
 fn rules_of(named: [(Text, Condition)]) -> Rules {

@@ -1,5 +1,6 @@
-// Refusals in maps with very many rules. Each case has to take under 10 seconds and 60 MB.
+// Refusals in maps with very many rules, which mustn't take much more memory than the rules did.
 
+import random
 import tasks
 import variantmap { Condition, OptionError, VariantMap }
 
@@ -56,7 +57,57 @@ fn a_choice_that_breaks_the_last_rule() {
   confirm(names == some(["towing"]), "the refusal")
 }
 
+// Each of these rules forbids one random setting of `width` options.
+data Catalog { width: Size, rule_count: Size }
+
+// Returns the map, and the setting that its middle rule forbids.
+fn Catalog.drawn(self) -> (Parts, Condition) {
+  var rng = random.new(@width), parts = Parts.new(options + ["towbar"])
+  var middle = Condition.impossible()
+  for n in 0..@rule_count {
+    var positions = Set<Int>()
+    while positions.size < @width { positions.add(rng.below(options.size)) }
+    withdrawn = setting(positions.keys().sum(at => 1 << at), rng.below(1 << options.size))
+    parts.add_rule("r{n}", withdrawn.negated())
+    if n == @rule_count / 2 { middle = withdrawn }
+  }
+
+  parts.add_rule("no towing", Condition.off("towbar"))
+  (parts, middle)
+}
+
+// Finds, to within a quarter, the memory that adding the rules takes. Each miss is logged.
+fn Catalog.memory(self) -> Int {
+  var memory = 500_000
+  loop {
+    tasks.isolated(limits: tasks.Limits { memory }, () => {
+      _ = @drawn()
+    }) catch tasks.StopReport { reason: :memory, .. } {
+      memory += memory / 4
+      continue
+    }
+
+    return memory
+  }
+}
+
+// These slips conflict with the last rule, with one or more of the others, and with most of them.
+fn Catalog.refuse_each_kind_of_slip(self) {
+  (start, withdrawn) = @drawn()
+  var parts = start
+  confirm(refusal_of(() => { _ = parts.choose(on: ["towbar"]) }) is not none, "a choice")
+  for slip in [Condition.on("towbar"), withdrawn, parts.allowed().negated()] {
+    confirm(refusal_of(() => parts.add_rule("x", slip)) is not none, "a rule")
+  }
+}
+
 fn main() {
   tasks.isolated(limits: limits, a_rule_that_demands_a_withdrawn_build)
   tasks.isolated(limits: limits, a_choice_that_breaks_the_last_rule)
+
+  for (width, rule_count) in [(4, 60), (6, 100), (8, 150), (14, 500), (20, 1000)] {
+    catalog = Catalog { width, rule_count }
+    twice = tasks.Limits { memory: 2 * catalog.memory() }
+    tasks.isolated(limits: twice, () => catalog.refuse_each_kind_of_slip())
+  }
 }
