@@ -1,6 +1,7 @@
 # Notes
 
 ## Open questions about the spec
+- May a refusal take more memory if an early rule is all that keeps the later ones simple? To show that the early rule is needed, it has to combine the others without it, which adding them never did. We let it, since a search that kept nothing could be far slower than today, and naming the rule untried would break rule 12. With twenty options that took up to 15 MB more, but it can double with each further pair of options. README.md has an example.
 - What should a lookup say after a replacement, if the key already had the new value somewhere else? The ticket has the new value take the old one's place "under the same condition", but rule 4 gives each value once. We kept the rule, so the two entries become one: B1 "not sport" and B2 "sport" become B2 "always" when B2 replaces B1. Replacing it back doesn't part them again.
 
 ## Rules that must always hold
@@ -21,8 +22,10 @@ A combination is *allowed* if it agrees with a map's choices and meets all of th
 13. A replacement leaves each allowed combination's parts list as it was, except that the old value becomes the new one if the combination meets the condition.
 14. A replacement lists exactly the keys that changed in some allowed combination, each once.
 15. The memory that a key takes, and the time of later calls, follow what it holds now and not what it once held, with or without rules.
+16. A refusal takes little more memory than adding the map's rules did. The open question above gives the one exception.
 
 ## Other rules
+- Where several sets of rules would explain a refusal, it names the one that's left by going from the last rule to the first, and dropping each that the rest can do without.
 - A printed condition puts an option's name in double quotes unless it's one word of ASCII letters, digits, `_` and `-`, and isn't `and`, `or`, `not`, `always` or `never`. Only `"` and `\` are escaped there, and an error's message escapes nothing.
 - The order of the entries in `keys()`, `to_map`, a lookup and a replacement's list isn't promised, and may differ between maps that are `==`.
 - An option that's declared twice, or chosen the same way twice, counts once.

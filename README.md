@@ -177,6 +177,8 @@ A map with no rules pays nothing that we could measure, and rules are only meant
 
 Adding one more rule to those maps took from 7 to 230 µs a key. A group is cheapest if its names sort together, as `paint_red` and `paint_blue` do.
 
+**A refusal takes little more memory than adding the rules did.** It keeps one more condition each time that the number of rules doubles. With 3,000 rules that each withdraw one build, the program took 6 MB, and 8 to 10 MB with a refusal, which took 0.03 to 0.3 s. With 10,000 it took 19 MB, and 25 MB with a refusal. The exception is where an early rule is all that keeps the later ones simple, since the refusal has to try them without it. With twenty options that took up to 15 MB more. With forty it took 560 MB and 6 s, where one rule turned the first twenty off, each of the rest needed one of those, and the refused rule asked for any of the rest.
+
 **A lookup is slow if the rules follow no pattern and an answer needs about ten options or more,** as in the last row. The search then has to rule out most of the smaller sets of options one by one. `get`, `to_map`, `keys` and `replace` don't search.
 
 ## What's proved
@@ -222,6 +224,7 @@ The laws are in proved.stet, and the rest are claims on the functions. They spea
 - That `open_options`, `forced_on` and `forced_off` keep the order in which the options were declared, that `:forbidden` keeps the order of the rules, and the wording of errors.
 - That twenty single-option edits, and conditions on how many options are on, are cheap in any order.
 - That a key lets go of every value that it has lost, and how many old branches it holds back. That it never lets go of one that it still has is proved.
+- Which conflict a refusal names when there are several, and how much memory it takes.
 - That a call only copies the values that it's given or returns.
 
-The tests compare the package with a plain model that replays the edits, rules and choices in every combination of four options, and try terms and printing on generated conditions over twenty. test/full_size.stet runs a large catalog and the longest formula with twenty options, and one condition with a thousand. test/paint_colours.stet holds six catalogs to 3 seconds and 200 MB each. test/rules_at_size.stet holds catalogs with rules, and a replacement in 2,000 keys, to 10 seconds and 200 MB each, and checks answers over eight options against every set of them.
+The tests compare the package with a plain model that replays the edits, rules and choices in every combination of four options, and try terms and printing on generated conditions over twenty. test/full_size.stet runs a large catalog and the longest formula with twenty options, and one condition with a thousand. test/paint_colours.stet holds six catalogs to 3 seconds and 200 MB each. test/rules_at_size.stet holds catalogs with rules, and a replacement in 2,000 keys, to 10 seconds and 200 MB each, and checks answers over eight options against every set of them. test/old_values.stet holds keys that once had large values to 100 MB, and test/refusals.stet holds refusals to twice the memory of adding their rules.

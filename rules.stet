@@ -95,36 +95,47 @@ fn conflict(rules: [Rule]) -> List<Text> {
   proved require rules.all_distinct(rule => rule.name)
   claim is_conflict(result, rules)
 
-  var before: List<Condition> = [Condition.always()]
-  for at, rule in rules {
-    invariant before.size == at + 1
-    invariant every count, met in before {
-      every c: Combination { met.at(c) == meets_all(c, rules[..count]) }
-    }
+  needed_among(rules, Condition.always()).map(rule => rule.name)
+}
 
-    before.push(before[at].and(rule.when))
+// Given rules that leave no combination where `others` holds, returns those that are needed for
+// that. A rule is needed if the earlier ones, and the later ones that are needed, leave one.
+//
+// Halving the rules keeps one condition for each halving, where a single pass would keep one for
+// each rule.
+fn needed_among(rules: [Rule], others: Condition) -> List<Rule> {
+  proved require every c: Combination { not (others.at(c) and meets_all(c, rules)) }
+  decreases rules.size
+  claim terminates
+  claim result.size <= rules.size and every rule in result { rules.has(rule) }
+  claim every c: Combination { not (others.at(c) and meets_all(c, result)) }
+  claim every spare in result {
+    any c: Combination { others.at(c) and meets_all_but(c, result, spare) }
   }
 
-  // A rule is needed if the earlier ones, and the later ones that were needed, leave a combination.
-  var needed = List<Text>(), after = Condition.always()
-  for at, rule in reverse rules {
-    invariant every c: Combination { after.at(c) == meets_named(c, rules, needed, none) }
-    invariant every c: Combination { not (before[at].at(c) and after.at(c)) }
-    invariant every spare in needed {
-      any c: Combination { before[at].at(c) and meets_named(c, rules, needed, spare) }
-    }
+  if not others.is_possible() { return [] }
+  if rules.size == 1 { return copy rules }
 
-    if before[at].and(after).is_possible() {
-      needed.insert(0, rule.name)
-      after = after.and(rule.when)
-    }
-  }
+  (earlier, later) = (rules[..rules.size / 2], rules[rules.size / 2..])
 
-  needed
+  // allow(deep-input): it goes one level deeper each time that the number of rules doubles.
+  needed_later = needed_among(later, narrowed(others, earlier))
+  needed_among(earlier, narrowed(others, needed_later)) + needed_later
+}
+
+// Holds where the condition does, and the rules are all met.
+fn narrowed(when: Condition, rules: [Rule]) -> Condition {
+  claim every c: Combination { result.at(c) == (when.at(c) and meets_all(c, rules)) }
+
+  Condition.all_of([when] + rules.map(rule => rule.when))
 }
 
 pub spec fn meets_all(c: Combination, rules: [Rule]) -> Bool {
   every rule in rules { rule.when.at(c) }
+}
+
+spec fn meets_all_but(c: Combination, rules: [Rule], spare: Rule) -> Bool {
+  every rule in rules { rule.name == spare.name or rule.when.at(c) }
 }
 
 // Whether the named rules together leave no combination, but would leave one without any of them.
