@@ -46,6 +46,8 @@ fn Table.find(edit self, node: Node<T>) -> Id? {
   claim if result is some(id) { @nodes.list.get(id) == node } else { not @nodes.list.has(node) }
 
   if @nodes.list.size > small_size {
+    // A draft grows by up to half before it's laid out again.
+    if @index.is_empty() { @index.reserve(@nodes.list.size + @nodes.list.size / 2) }
     for id in @index.size..@nodes.list.size {
       invariant @nodes == old @nodes and @index.keys() == @nodes.list[..id]
 
