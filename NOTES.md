@@ -15,7 +15,7 @@ A combination is *allowed* if it agrees with a map's choices and meets all of th
 6. Fixing options or adding a rule changes no value in the combinations that stay allowed, and fixing them all gives that combination's ordinary map.
 7. A call that's refused changes nothing.
 8. `holds`, `terms` and the printed formula each say exactly where a condition holds.
-9. A key or a condition stores each different branch once. So without rules, a key with one edit under each of twenty single options stays small, whatever their names and order.
+9. A key or a condition stores each different branch once. So without rules, a key with one insert or removal under each of twenty single options has at most 231 branches, whatever their names and order. Replacements can make a key larger.
 10. A map always has an allowed combination. It never gives the parts for a forbidden one, or lists a key or a value that only forbidden ones have.
 11. Maps are equal just when their options, choices, allowed combinations and entries there are the same, and equal maps give equal lookups.
 12. A refusal for one combination names the first rule that it breaks. One for a choice or a new rule names rules that together leave no combination, none of which could be left out, in the order that they were added.

@@ -134,7 +134,7 @@ That lets an answer leave out what the rules already say. Each condition names a
 Conditions are `==` if they mean the same, however they were built.
 
 ## Size and speed
-Each key keeps a decision tree that tests options in the order of their names, and only where they make a difference. Branches that are alike are stored once, and so is each inserted value, which smaller maps share. Conditions are kept in the same way. So the cost of a call follows the number of different branches, and not the number of combinations. Without rules, a key that gets one edit under each of twenty single options has at most 231, whatever the options are called and whatever order the edits come in.
+Each key keeps a decision tree that tests options in the order of their names, and only where they make a difference. Branches that are alike are stored once, and so is each inserted value, which smaller maps share. Conditions are kept in the same way. So the cost of a call follows the number of different branches, and not the number of combinations. Without rules, a key that gets one insert or removal under each of twenty single options has at most 231, whatever the options are called and whatever order those come in. **Replacements can make a key larger:** an insert, eighteen replacements and a removal, each under a single option, can make 1,555.
 
 We measured these with twenty options and no rules. An edit's time includes building its condition, and the memory is the whole program's peak.
 
@@ -222,7 +222,7 @@ The laws are in proved.stet, and the rest are claims on the functions. They spea
 - That after a replacement with no condition, a lookup's conditions are worded as they were. Which allowed combinations they pick out is proved.
 - That a printed formula is just those terms, and so names no needless option, and where it puts its parentheses, quotes and `and`s.
 - That `open_options`, `forced_on` and `forced_off` keep the order in which the options were declared, that `:forbidden` keeps the order of the rules, and the wording of errors.
-- That twenty single-option edits, and conditions on how many options are on, are cheap in any order.
+- That twenty single-option inserts and removals make at most 231 branches, and that they, and conditions on how many options are on, are cheap in any order.
 - That a key lets go of every value that it has lost, and how many old branches it holds back. That it never lets go of one that it still has is proved.
 - Which conflict a refusal names when there are several, and how much memory it takes.
 - That a call only copies the values that it's given or returns.

@@ -311,3 +311,39 @@ test "a large key isn't listed for a value that it has lost, though it still kee
   expect map.replace(5, 6).is_empty()
   expect map.replace(-5, 5) == [0] and map == original
 }
+
+const twenty: List<Text> = List.filled_by(20, n => "o{(n + 1).zero_pad(2)}")
+
+fn branches_of(map: VariantMap<Int, Int>) -> Int {
+  map.drafts.get(0)?.diagram().nodes.list.size else 0
+}
+
+// The steps are taken in order of rank. One with no value is a removal.
+data SingleStep { rank: u8, is_on: Bool, value: u8? }
+
+test "an insert or a removal under each of twenty options makes at most 231 branches" (
+  steps: [SingleStep; 20],
+) {
+  var map = VariantMap<Int, Int>.new(twenty)
+  for at in List.filled_by(20, at => at).sorted_by(at => steps[at].rank) {
+    when = if steps[at].is_on { Condition.on(twenty[at]) } else { Condition.off(twenty[at]) }
+    if steps[at].value is some(value) { map.insert(0, value, when) } else { map.remove(0, when) }
+  }
+
+  expect branches_of(map) <= 231
+}
+
+test "twenty colours reach that bound, and replacements can pass it" {
+  var painted = VariantMap<Int, Int>.new(twenty), map = VariantMap<Int, Int>.new(twenty)
+  for at, option in twenty { painted.insert(0, at, Condition.on(option)) }
+  expect branches_of(painted) == 231
+
+  map.insert(0, 0, Condition.on("o10"))
+  for n in 1..=9 {
+    _ = map.replace(0, n, Condition.on(twenty[n - 1]))
+    _ = map.replace(n, 0, Condition.on(twenty[n + 9]))
+  }
+
+  map.remove(0, Condition.on("o20"))
+  expect branches_of(map) == 1555
+}
