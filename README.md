@@ -152,11 +152,13 @@ We measured these with twenty options and no rules. An edit's time includes buil
 
 **A key's memory follows what it holds now,** and so does the time of later calls, with or without rules. A key lets go of a value as soon as it has it in no allowed combination, which frees the value unless another key or map shares it.
 
-To keep edits quick, a key of over 40 branches may hold back old branches, but **always fewer than half as many as it has now.** It then keeps an index too, and we measured about 210 bytes a branch in all, against 33 without, apart from the values. And like an ordinary Map, the map keeps a removed key's place for a later key. `choose()` with no options returns a map that holds nothing back.
+To keep edits quick, a key of over 40 branches may hold back old branches, but **always fewer than half as many as it has now.** It then keeps an index too, and we measured 200 to 260 bytes for each branch that it has now, against about 35 without, apart from the values. And like an ordinary Map, the map keeps a removed key's place for a later key. `choose()` with no options returns a map that holds nothing back.
 
 **Some keys are still large.** Nothing limits them, so many such keys, or one with more options, can use up your memory.
 - A key with a different value in every combination has nothing to share, and doubles with each option. One whose values follow no pattern shares little.
 - A key can double with each pair of options that act together, if the pairs interleave in the order of names. Ten inserts under "o01 and o11", "o02 and o12" and so on make about 2,000 branches, and a lookup then takes a millisecond.
+
+**With hundreds of options, a lookup can take far more memory than its key,** even with no rules. One insert under each of 500 options, in order of name, took about 4 s and 40 MB in all, and the key's lookup then took 3 s and 1.2 GB. With 250 options that lookup took 160 MB, so it grows about eightfold when the options double.
 
 **Join many conditions with `all_of` or `any_of`.** Each `and` or `or` copies its condition, so joining 3,000 exact combinations one at a time takes 0.6 seconds, where `any_of` takes 14 ms.
 
@@ -177,9 +179,11 @@ A map with no rules pays nothing that we could measure, and rules are only meant
 
 Adding one more rule to those maps took from 7 to 230 µs a key. A group is cheapest if its names sort together, as `paint_red` and `paint_blue` do.
 
-**A refusal takes little more memory than adding the rules did.** It keeps one more condition each time that the number of rules doubles. With 3,000 rules that each withdraw one build, the program took 6 MB, and 8 to 10 MB with a refusal, which took 0.03 to 0.3 s. With 10,000 it took 19 MB, and 25 MB with a refusal. The exception is where an early rule is all that keeps the later ones simple, since the refusal has to try them without it. With twenty options that took up to 15 MB more. With forty it took 560 MB and 6 s, where one rule turned the first twenty off, each of the rest needed one of those, and the refused rule asked for any of the rest.
+**A refusal takes little more memory than adding the rules did.** It keeps one more condition each time that the number of rules doubles. With 3,000 rules that each withdraw one build, the program took 6 MB, and 8 to 11 MB with a refusal, which took 0.03 to 0.3 s. With 10,000 it took 19 MB, and 26 MB with a refusal. The exception is where an early rule is all that keeps the later ones simple, since the refusal has to try them without it. With twenty options that took up to 15 MB more. With forty it took 530 MB and 7 s, where one rule turned the first twenty off, each of the rest needed one of those, and the refused rule asked for any of the rest.
 
-**A lookup is slow if the rules follow no pattern and an answer needs about ten options or more,** as in the last row. The search then has to rule out most of the smaller sets of options one by one. `get`, `to_map`, `keys` and `replace` don't search.
+**A lookup can take minutes if the rules follow no pattern,** as a list of builds doesn't. `get`, `to_map`, `keys` and `replace` don't search, and stay quick.
+- It's slow if an answer needs about ten options or more, as in the table's last row. The search then has to rule out most of the smaller sets of options one by one.
+- It's also slow if the key has many values, even with shorter answers, since each has a search of its own. With one rule that lists random builds over twenty options, and a different value in each, a lookup took 3 s for 250 builds, 12 s for 500, and 45 to 60 s for 1,000. On another machine the last two took 28 s and two minutes.
 
 ## What's proved
 In these rules about a map, a combination means an allowed one. An edit is an insert, a removal or a replacement.
