@@ -2,7 +2,6 @@
 
 ## Open questions about the spec
 - May a refusal take more memory if an early rule is all that keeps the later ones simple? To show that the early rule is needed, it has to combine the others without it, which adding them never did. We let it, since a search that kept nothing could be far slower than today, and naming the rule untried would break rule 12. With twenty options that took up to 15 MB more, but it can double with each further pair of options. README.md has an example.
-- What should a lookup say after a replacement, if the key already had the new value somewhere else? The ticket has the new value take the old one's place "under the same condition", but rule 4 gives each value once. We kept the rule, so the two entries become one: B1 "not sport" and B2 "sport" become B2 "always" when B2 replaces B1. Replacing it back doesn't part them again.
 
 ## Rules that must always hold
 A combination is *allowed* if it agrees with a map's choices and meets all of that map's rules.

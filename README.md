@@ -223,7 +223,7 @@ The laws are in proved.stet, and the rest are claims on the functions. They spea
 - That `add_rule` only gives `:name_taken` for a name that one of the map's rules has.
 - That `terms` has nothing to spare: no term, and no option in a term, could be left out.
 - That a lookup's terms have nothing to spare in the allowed combinations, which single option wins a tie, and that equal maps with rules give equal answers.
-- That after a replacement with no condition, a lookup's conditions are worded as they were. Which allowed combinations they pick out is proved.
+- That after a replacement with no condition, a lookup's conditions are worded as they were, for a key that didn't have both values. Which allowed combinations they pick out is proved.
 - That a printed formula is just those terms, and so names no needless option, and where it puts its parentheses, quotes and `and`s.
 - That `open_options`, `forced_on` and `forced_off` keep the order in which the options were declared, that `:forbidden` keeps the order of the rules, and the wording of errors.
 - That twenty single-option inserts and removals make at most 231 branches, and that they, and conditions on how many options are on, are cheap in any order.
