@@ -150,7 +150,7 @@ We measured these with twenty options and no rules. An edit's time includes buil
 
 `replace` reads every branch of every key, and edits only the keys that change. With four edits in each of 20,000 keys, it took 2 ms to find nothing and 20 ms to change them all. It took about as long, or less, for 2,000 such keys with exactly one option on in each of four groups, and 0.1 s for the last row's key.
 
-**A key's memory follows what it holds now,** and so does the time of later calls, with or without rules. A key lets go of a value as soon as it has it in no allowed combination, which frees the value unless another key or map shares it.
+**A key's memory follows what it holds now,** and so does the time of later calls, with or without rules. As soon as a value is left in none of a key's allowed combinations, the key lets go of it, which frees it unless another key or map shares it.
 
 To keep edits quick, a key of over 40 branches may hold back old branches, but **always fewer than half as many as it has now.** It then keeps an index too, and we measured 200 to 260 bytes for each branch that it has now, against about 35 without, apart from the values. And like an ordinary Map, the map keeps a removed key's place for a later key. `choose()` with no options returns a map that holds nothing back.
 
@@ -181,7 +181,7 @@ Adding one more rule to those maps took from 7 to 230 µs a key. A group is chea
 
 **A refusal takes little more memory than adding the rules did.** It keeps one more condition each time that the number of rules doubles. With 3,000 rules that each withdraw one build, the program took 6 MB, and 8 to 11 MB with a refusal, which took 0.03 to 0.3 s. With 10,000 it took 19 MB, and 26 MB with a refusal. The exception is where an early rule is all that keeps the later ones simple, since the refusal has to try them without it. With twenty options that took up to 15 MB more. With forty it took 530 MB and 7 s, where one rule turned the first twenty off, each of the rest needed one of those, and the refused rule asked for any of the rest.
 
-**A lookup can take minutes if the rules follow no pattern,** as a list of builds doesn't. `get`, `to_map`, `keys` and `replace` don't search, and stay quick.
+**A lookup can take minutes under rules that follow no pattern,** such as a list of builds. `get`, `to_map`, `keys` and `replace` don't search, and stay quick.
 - It's slow if an answer needs about ten options or more, as in the table's last row. The search then has to rule out most of the smaller sets of options one by one.
 - It's also slow if the key has many values, even with shorter answers, since each has a search of its own. With one rule that lists random builds over twenty options, and a different value in each, a lookup took 3 s for 250 builds, 12 s for 500, and 45 to 60 s for 1,000. On another machine the last two took 28 s and two minutes.
 

@@ -9,7 +9,7 @@ pub type Workspace<T: Key + Copy + Owned> {
   root: Id,
   slots: Slots<T>,
   uses: Uses,
-  first_size: Size,
+  first_size: Size,  // How many nodes the table had when it was opened.
   tree: ProofOnly<Tree<T>>,
 }
   claim @uses.is_for(@table.nodes.list, @root) and @root < @table.trees().size
@@ -40,6 +40,8 @@ fn Workspace.overwrite(edit self, mask: Diagram<Bool>, marked: Bool, value: T) {
   @tree = proof_only(@tree.overwritten(mask.tree(), marked, value))
   proof ignores_later_nodes(@uses, old @table.nodes, @table.nodes, @root)
   lost = @uses.move_root(@table.nodes, @root, root)
+
+  // Each of those was in the old tree, and so is one of the slots.
   prove every gone in lost { gone < slot_count } by {
     c = difference(@table.trees()[@root].mask_of(gone), :leaf(false))
     prove @table.trees()[@root].at(c) == gone
@@ -88,6 +90,7 @@ fn Workspace.mask_of(self, value: T) -> Diagram<Bool> {
 fn Workspace.is_always(self, value: T) -> Bool {
   claim result == (@tree == :leaf(value))
 
+  // No two slots have the same value, so the tree is a leaf just when its shape is.
   spec shape = @table.trees()[@root]
   spec anywhere = shape.at(SpecMap<Text, Bool>())
   prove if @tree == :leaf(value) { shape == :leaf(anywhere) } by {
