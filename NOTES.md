@@ -1,27 +1,20 @@
 # Notes
 
-## Open questions about the spec
-- May a refusal take more memory if an early rule is all that keeps the later ones simple? To show that the early rule is needed, it has to combine the others without it, which adding them never did. We let it, since a search that kept nothing could be far slower than today, and naming the rule untried would break rule 12. With twenty options that took up to 15 MB more, but it can double with each further pair of options. README.md has an example.
-
 ## Rules that must always hold
 A combination is *allowed* if it agrees with a map's choices and meets all of that map's rules.
 
 1. An insert or a removal changes its key in just the allowed combinations that meet its condition, and changes no other key.
-2. Adding a rule, choosing options and editing (inserting, removing or replacing) give equal maps in any order, if none is refused.
-3. In each allowed combination, exactly one of a lookup's conditions holds, including where the key is absent.
-4. A lookup gives each value once, under a condition that picks out the allowed combinations where the key really has it.
-5. A lookup's condition names as few options as any that picks out the same allowed combinations, and has no term, or option in a term, to spare there. So without rules, an option that makes no difference to a key never appears in its answer.
-6. Fixing options or adding a rule changes no value in the combinations that stay allowed, and fixing them all gives that combination's ordinary map.
-7. A call that's refused changes nothing.
+2. A replacement turns the old value into the new one in just the allowed combinations that meet its condition, and changes nothing else. It lists exactly the keys that changed there, each once.
+3. A map always has an allowed combination, and stands for those alone. Fixing options or adding a rule changes no value in the ones that stay allowed, and fixing every option gives that combination's ordinary map. A map never gives the parts for a forbidden combination, or lists a key or a value that only forbidden ones have.
+4. Adding a rule, choosing options and editing (inserting, removing or replacing) give equal maps in any order, if none is refused.
+5. A lookup gives each value once, counting absence as a value. In each allowed combination exactly one of its conditions holds, which is the one for the value that the key has there.
+6. A lookup's condition names as few options as any that picks out the same allowed combinations, and has no term, or option in a term, to spare there. So without rules, an option that makes no difference to a key never appears in its answer.
+7. Maps are equal just when their options, choices, allowed combinations and entries there are the same, and equal maps give equal lookups.
 8. `holds`, `terms` and the printed formula each say exactly where a condition holds.
-9. A key or a condition stores each different branch once. So without rules, a key with one insert or removal under each of twenty single options has at most 231 branches, whatever their names and order. Replacements can make a key larger.
-10. A map always has an allowed combination. It never gives the parts for a forbidden one, or lists a key or a value that only forbidden ones have.
-11. Maps are equal just when their options, choices, allowed combinations and entries there are the same, and equal maps give equal lookups.
-12. A refusal for one combination names the first rule that it breaks. One for a choice or a new rule names rules that together leave no combination, none of which could be left out, in the order that they were added.
-13. A replacement leaves each allowed combination's parts list as it was, except that the old value becomes the new one if the combination meets the condition.
-14. A replacement lists exactly the keys that changed in some allowed combination, each once.
-15. The memory that a key takes, and the time of later calls, follow what it holds now and not what it once held, with or without rules.
-16. A refusal takes little more memory than adding the map's rules did. The open question above gives the one exception.
+9. A call that's refused changes nothing. A refusal for one combination names the first rule that it breaks. One for a choice or a new rule names rules that together leave no combination, none of which could be left out, in the order that they were added.
+10. A refusal takes little more memory than adding the map's rules did, except where an early rule is all that keeps the later ones simple. It may take more there, since it has to combine the later rules without that one.
+11. A key or a condition stores each different branch once. So without rules, a key with one insert or removal under each of twenty single options has at most 231 branches, whatever their names and order. Replacements can make a key larger.
+12. The memory that a key takes, and the time of later calls, follow what it holds now and not what it once held, with or without rules.
 
 ## Other rules
 - Where several sets of rules would explain a refusal, it names the one that's left by going from the last rule to the first, and dropping each that the rest can do without.
