@@ -1,6 +1,6 @@
 // A car that has one engine and one colour, and whose towbar needs cooling.
 
-import ./variantmap { Condition, VariantMap }
+import ./variantmap { Condition, OptionError, VariantMap }
 
 type Parts = VariantMap<Text, Text>
 
@@ -147,4 +147,34 @@ test "a key that only forbidden combinations have isn't listed" {
 
   parts.add_rule("fuel", Condition.off("electric"))
   expect parts.keys() == ["tank"] and answer(parts, "cable") == ["absent: always"]
+}
+
+test "which conflict a refusal names goes by the order of the rules" {
+  hitch = (Text("hitch"), on("cooling").or(Condition.off("towbar")))
+  wiring = (Text("wiring"), on("battery").or(Condition.off("cooling")))
+  direct = (Text("direct"), on("battery").or(Condition.off("towbar")))
+
+  var late = Parts.new(["towbar", "cooling", "battery"]), early = copy late
+  for (name, when) in [hitch, wiring, direct] { late.add_rule(name, when) }
+  for (name, when) in [direct, hitch, wiring] { early.add_rule(name, when) }
+  expect late.choose(on: ["towbar"], off: ["battery"]) fails :forbidden(["hitch", "wiring"])
+  expect early.choose(on: ["towbar"], off: ["battery"]) fails :forbidden(["direct"])
+}
+
+test "a refusal prints its rules' names as they are" {
+  var parts = Parts.new(["a", "b", "c"])
+  parts.add_rule(`19"`, on("a"))
+  parts.add_rule(`x\y`, on("b"))
+  parts.add_rule("last", on("c"))
+  not_all = Condition.off("a").or(Condition.off("b")).or(Condition.off("c"))
+  expect parts.add_rule("new", not_all) fails OptionError(error)
+    and "{error}" == `that's forbidden by the rules "19"" and "x\y" and "last" and "new"`
+}
+
+test "where rules tie options in pairs, a lookup names the first of each pair" {
+  var parts = Parts.new(["a", "b", "c", "d"])
+  parts.add_rule("front", Condition.exactly_one_of(["a", "b"]).negated())
+  parts.add_rule("back", Condition.exactly_one_of(["c", "d"]).negated())
+  parts.insert("key", "x", on("b").and(on("d")))
+  expect answer(parts, "key") == ["absent: not a or not c", "x: a and c"]
 }

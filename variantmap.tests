@@ -128,6 +128,18 @@ test "a choice can be repeated, but not contradicted or misspelled" {
   expect car().choose(off: ["sport"]).get("roof", on: ["sport"]) fails :contradicted("sport")
 }
 
+test "of several options at fault, an edit names the first by name, and a choice the first given" {
+  var parts = VariantMap<Text, Text>.new(["sport"])
+  both = Condition.on("zeta").and(Condition.on("alpha"))
+  expect parts.insert("wing", "carbon", both) fails :unknown("alpha")
+  expect parts.choose(on: ["zeta", "alpha"]) fails :unknown("zeta")
+  expect parts.choose(on: ["zeta"], off: ["alpha"]) fails :unknown("zeta")
+
+  touring = parts.choose(off: ["sport"])
+  expect touring.choose(on: ["sport", "zeta"]) fails :contradicted("sport")
+  expect touring.choose(on: ["zeta", "sport"]) fails :unknown("zeta")
+}
+
 test "a smaller map answers for the combinations that are left" (
   edits: List<Edit>,
   choices: Choices,
@@ -268,18 +280,19 @@ test "the keys that a replacement changes share one copy of the new value" {
   expect map.get(49) == value
 }
 
+const eight: List<Text> = List.filled_by(8, at => "o{at + 1}")
+
+// Holds in the combination that spells the number in binary, with o1 as the lowest digit.
+fn spelling(number: Int) -> Condition {
+  Condition.all_of(List.filled_by(8, at => {
+    if ((number >> at) & 1) == 1 { Condition.on(eight[at]) } else { Condition.off(eight[at]) }
+  }))
+}
+
 // Gives key 0 its own value in each of these combinations of eight options, in turn.
 fn numbered(numbers: [Int]) -> VariantMap<Int, Int> {
-  options = List.filled_by(8, at => "{at}")
-  var map = VariantMap<Int, Int>.new(options)
-  for number in numbers {
-    settings = List.filled_by(8, at => {
-      if ((number >> at) & 1) == 1 { Condition.on(options[at]) } else { Condition.off(options[at]) }
-    })
-
-    map.insert(0, number, Condition.all_of(settings))
-  }
-
+  var map = VariantMap<Int, Int>.new(eight)
+  for number in numbers { map.insert(0, number, spelling(number)) }
   map
 }
 
@@ -290,16 +303,16 @@ test "a large key shows no trace of the order of its edits" {
   expect up.drafts[0] is :open(_)
   expect up == down and up != numbered(numbers[1..])
   expect up.lookup(0) == down.lookup(0)
-  expect up.choose(on: ["3"]) == down.choose(on: ["3"])
-  expect up.to_map(["0", "2"]) == Map.of_pairs([(0, 5)])
+  expect up.choose(on: ["o4"]) == down.choose(on: ["o4"])
+  expect up.to_map(["o1", "o3"]) == Map.of_pairs([(0, 5)])
 }
 
 test "a copy of a large key is edited alone, and can be removed without a trace" {
   original = numbered(List.filled_by(256, number => number))
   var map = copy original
-  map.remove(0, Condition.on("0"))
-  expect map.get(0, ["0"]) is none and original.get(0, ["0"]) == 1
-  map.remove(0, Condition.off("0"))
+  map.remove(0, Condition.on("o1"))
+  expect map.get(0, ["o1"]) is none and original.get(0, ["o1"]) == 1
+  map.remove(0, Condition.off("o1"))
   expect map.keys().is_empty() and map == numbered([]) and map != original and original != map
 }
 
@@ -307,9 +320,33 @@ test "a large key isn't listed for a value that it has lost, though it still kee
   original = numbered(List.filled_by(256, number => number))
   var map = copy original
   expect map.replace(5, -5) == [0] and map.drafts[0] is :open(_)
-  expect map.get(0, ["0", "2"]) == -5 and original.get(0, ["0", "2"]) == 5
+  expect map.get(0, ["o1", "o3"]) == -5 and original.get(0, ["o1", "o3"]) == 5
   expect map.replace(5, 6).is_empty()
   expect map.replace(-5, 5) == [0] and map == original
+}
+
+fn odd_numbers() -> VariantMap<Int, Int> { numbered(List.filled_by(128, at => 2 * at + 1)) }
+
+test "a rule that forbids all of a large key leaves no trace of it" {
+  var map = odd_numbers(), blank = numbered([])
+  expect map.lookup(0).size == 129
+  map.add_rule("even", Condition.off("o1"))
+  blank.add_rule("even", Condition.off("o1"))
+
+  answer = map.lookup(0)
+  expect answer.size == 1 and "{answer[none]}" == "always"
+  expect map.keys().is_empty() and map == blank
+}
+
+test "a value that a large key has lost and got again is replaced just where it is now" {
+  var map = odd_numbers()
+  map.remove(0, spelling(5))
+  expect map.replace(5, 1000).is_empty()
+
+  map.insert(0, 5, spelling(2))
+  expect map.replace(5, 1000) == [0]
+  expect map.get(0, ["o2"]) == 1000 and map.get(0, ["o1", "o3"]) is none
+  expect map.lookup(0).size == 129
 }
 
 const twenty: List<Text> = List.filled_by(20, n => "o{(n + 1).zero_pad(2)}")
