@@ -2,6 +2,8 @@
 
 import random
 import variantmap { Condition, Term, VariantMap }
+import ./support/confirming { Mismatch, confirm }
+import ./support/samples { is_met, listed, odd_count_of, setting }
 
 const option_count = 20
 const combination_count = 1 << option_count
@@ -11,22 +13,7 @@ const key_count = 5000
 // `mask` are as they are in `bits`.
 data Edit { key: Int, value: Int?, mask: Int, bits: Int }
 
-data Mismatch { what: Text }
-
-fn confirm(is_right: Bool, what: Str) {
-  if not is_right { fail Mismatch { what } }
-}
-
 fn option_names(count: Size) -> List<Text> { List.filled_by(count, n => "option_{n.zero_pad(4)}") }
-
-fn listed(options: [Text], bits: Int) -> List<Text> {
-  var names = List<Text>()
-  for position, option in options {
-    if ((bits >> position) & 1) == 1 { names.push(option) }
-  }
-
-  names
-}
 
 fn random_edit(edit rng: random.Rng) -> Edit {
   var mask = 0
@@ -36,9 +23,7 @@ fn random_edit(edit rng: random.Rng) -> Edit {
 }
 
 fn apply(edit map: VariantMap<Int, Int>, options: [Text], change: Edit) {
-  on = listed(options, change.bits).map(option => Condition.on(option))
-  off = listed(options, change.mask ^ change.bits).map(option => Condition.off(option))
-  when = Condition.all_of(on + off)
+  when = setting(options, change.mask, change.bits)
   if change.value is some(value) {
     map.insert(change.key, value, when)
   } else {
@@ -58,10 +43,6 @@ fn replayed(edits: [Edit], combination: Int) -> Map<Int, Int> {
   }
 
   plain
-}
-
-fn is_met(term: Term, on: [Text]) -> Bool {
-  term.on.all(option => on.has(option)) and not term.off.any(option => on.has(option))
 }
 
 fn a_large_catalog() {
@@ -101,14 +82,10 @@ fn a_large_catalog() {
   }
 }
 
-// Every option always matters here, so the formula is as long as one can be.
 fn the_longest_formula() {
   options = option_names(option_count)
-  var is_odd = Condition.impossible(), map = VariantMap<Int, Int>.new(options)
-  for option in options {
-    is_odd = is_odd.unless(Condition.on(option)).or(Condition.on(option).unless(is_odd))
-  }
-
+  is_odd = odd_count_of(options)
+  var map = VariantMap<Int, Int>.new(options)
   map.insert(0, 1, is_odd)
   answer = map.lookup(0)
   confirm(answer.get(1) == is_odd and answer.get(none) == is_odd.negated(), "the largest lookup")

@@ -3,27 +3,22 @@
 
 import tasks
 import variantmap { Condition, VariantMap }
+import ./support/confirming { confirm }
+import ./support/samples { spelling, twenty }
 
 const key_count = 200
 const limits = tasks.Limits { cpu: :total(10s), memory: 100_000_000 }
-const colours: List<Text> = List.filled_by(20, n => "o{(n + 1).zero_pad(2)}")
 
 type Parts = VariantMap<Int, Text>
 
-data Mismatch { what: Text }
-
-fn confirm(is_right: Bool, what: Str) {
-  if not is_right { fail Mismatch { what } }
-}
-
-fn new_parts() -> Parts { Parts.new(colours + ["towbar", "cooling"]) }
+fn new_parts() -> Parts { Parts.new(twenty + ["towbar", "cooling"]) }
 
 fn drawing(key: Int, colour: Str) -> Text { "{key.zero_pad(6)} {colour}".repeat(10_000) }
 
 // Gives each key in turn a text of 100 KB under each colour, and then its last edits.
 fn redrawn<E>(take parts: Parts, finish: fn(edit Parts, Int) fails E) -> Parts {
   for key in 0..key_count {
-    for colour in colours {
+    for colour in twenty {
       parts.insert(key, drawing(key, colour), Condition.on(colour))
     }
 
@@ -43,14 +38,14 @@ fn is_just_grey(parts: Parts, key: Int) -> Bool { reads_as(parts, key, [("grey",
 
 fn grey_with_one_colour_of_twenty() {
   var start = new_parts(), earlier = new_parts()
-  start.add_rule("paint", Condition.exactly_one_of(colours))
+  start.add_rule("paint", Condition.exactly_one_of(twenty))
   parts = redrawn(start, (edit map, key) => {
     if key == 0 { earlier = map }
     map.insert(key, "grey")
   })
 
   for key in 0..key_count { confirm(is_just_grey(parts, key), "grey") }
-  drawings: List<(Text?, Text)> = colours.map(colour => (some(drawing(0, colour)), colour))
+  drawings: List<(Text?, Text)> = twenty.map(colour => (some(drawing(0, colour)), colour))
   confirm(reads_as(earlier, 0, drawings), "the copy's drawings")
 }
 
@@ -80,19 +75,12 @@ fn removed_in_all_but_one_colour() {
   }
 }
 
-// Holds where the first `count` colours are set as the number's bits are.
-fn spelling(number: Int, count: Size) -> Condition {
-  Condition.all_of(List.filled_by(count, at => {
-    if ((number >> at) & 1) == 1 { Condition.on(colours[at]) } else { Condition.off(colours[at]) }
-  }))
-}
-
 // Here the old drawings are few beside the key's branches and values, but outweigh them all.
 fn one_drawing_revised_in_a_large_key() {
   var parts = new_parts()
-  for number in 0..1 << 14 { parts.insert(0, "{number}", spelling(number, 14)) }
+  for number in 0..1 << 14 { parts.insert(0, "{number}", spelling(twenty[..14], number)) }
   for revision in 0..2000 {
-    parts.insert(0, drawing(revision, "o01").repeat(10), spelling(1, 14))
+    parts.insert(0, drawing(revision, "o01").repeat(10), spelling(twenty[..14], 1))
   }
 
   confirm(parts.get(0, ["o01"]) == drawing(1999, "o01").repeat(10), "the last revision")
@@ -101,7 +89,7 @@ fn one_drawing_revised_in_a_large_key() {
 fn replacements_in_a_key_that_was_large() {
   var parts = new_parts()
   parts.add_rule("needs", Condition.on("o20").or(Condition.off("o19")))
-  for number in 0..1 << 16 { parts.insert(0, "{number}", spelling(number, 16)) }
+  for number in 0..1 << 16 { parts.insert(0, "{number}", spelling(twenty[..16], number)) }
   parts.insert(0, "grey")
 
   tasks.isolated(limits: tasks.Limits { cpu: :total(500ms) }, () => {

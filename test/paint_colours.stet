@@ -3,18 +3,13 @@
 
 import tasks
 import variantmap { Condition, Term, VariantMap }
+import ./support/confirming { confirm }
+import ./support/samples { spelling, twenty }
 
 const key_count = 200
 const limits = tasks.Limits { cpu: :total(3s), memory: 200_000_000 }
-const options: List<Text> = List.filled_by(20, n => "o{(n + 1).zero_pad(2)}")
 
 type Parts = VariantMap<Int, Text>
-
-data Mismatch { what: Text }
-
-fn confirm(is_right: Bool, what: Str) {
-  if not is_right { fail Mismatch { what } }
-}
 
 // Makes the same edits to each key.
 fn filled<E>(take parts: Parts, fill: fn(edit Parts, Int) fails E) -> Parts {
@@ -34,10 +29,10 @@ fn painted(take parts: Parts, colours: [Text]) -> Parts {
 fn all_off(names: [Text]) -> Condition { Condition.all_of(names.map(name => Condition.off(name))) }
 
 fn colours_in_alphabetical_order() {
-  var parts = painted(Parts.new(options), options)
+  var parts = painted(Parts.new(twenty), twenty)
   for key in 0..key_count {
     answer = parts.lookup(key)
-    confirm(answer.size == 21 and answer[none] == all_off(options), "the entries")
+    confirm(answer.size == 21 and answer[none] == all_off(twenty), "the entries")
     confirm("{answer["v20"]}" == "o20" and "{answer["v19"]}" == "o19 and not o20", "the last two")
     confirm("{answer["v18"]}" == "o18 and not o19 and not o20", "v18")
     confirm(parts.get(key, ["o03", "o17"]) == "v17", "the later colour")
@@ -49,7 +44,7 @@ fn colours_in_alphabetical_order() {
 }
 
 fn colours_in_the_opposite_order() {
-  parts = painted(Parts.new(options), options.reversed())
+  parts = painted(Parts.new(twenty), twenty.reversed())
   for key in 0..key_count {
     answer = parts.lookup(key)
     confirm(answer.size == 21, "the entries")
@@ -59,21 +54,21 @@ fn colours_in_the_opposite_order() {
 }
 
 fn a_chosen_colour() {
-  parts = painted(Parts.new(options), options).choose(on: ["o10"])
+  parts = painted(Parts.new(twenty), twenty).choose(on: ["o10"])
   for key in 0..key_count {
     answer = parts.lookup(key)
-    confirm(answer.size == 11 and answer["v10"] == all_off(options[10..]), "the entries")
+    confirm(answer.size == 11 and answer["v10"] == all_off(twenty[10..]), "the entries")
     for n in 10..=20 { confirm(answer.has("v{n}"), "v{n}") }
   }
 
-  confirm(parts == painted(Parts.new(options).choose(on: ["o10"]), options), "choosing first")
+  confirm(parts == painted(Parts.new(twenty).choose(on: ["o10"]), twenty), "choosing first")
 }
 
 fn inserts_and_removals_in_turn() {
-  parts = filled(Parts.new(options), (edit map, key) => {
-    for at in 0..options.size by 2 {
-      map.insert(key, "bracket", Condition.on(options[at]))
-      map.remove(key, Condition.on(options[at + 1]))
+  parts = filled(Parts.new(twenty), (edit map, key) => {
+    for at in 0..twenty.size by 2 {
+      map.insert(key, "bracket", Condition.on(twenty[at]))
+      map.remove(key, Condition.on(twenty[at + 1]))
     }
   })
 
@@ -90,13 +85,13 @@ fn inserts_and_removals_in_turn() {
 
 fn at_least_ten_options() {
   var at_least = [Condition.always()] + List.filled(10, Condition.impossible())
-  for option in options {
+  for option in twenty {
     for k in reverse 1..11 {
       at_least[k] = at_least[k].or(Condition.on(option).and(at_least[k - 1]))
     }
   }
 
-  parts = filled(Parts.new(options), (edit map, key) => {
+  parts = filled(Parts.new(twenty), (edit map, key) => {
     map.insert(key, "standard")
     map.insert(key, "heavy", at_least[10])
   })
@@ -104,20 +99,14 @@ fn at_least_ten_options() {
   for key in 0..key_count {
     answer = parts.lookup(key)
     confirm(answer.size == 2 and answer["heavy"] == at_least[10], "the entries")
-    confirm(parts.get(key, options[..9]) == "standard", "nine options")
-    confirm(parts.get(key, options[10..]) == "heavy", "ten options")
+    confirm(parts.get(key, twenty[..9]) == "standard", "nine options")
+    confirm(parts.get(key, twenty[10..]) == "heavy", "ten options")
   }
 }
 
 fn a_value_for_each_combination() {
-  var numbers = VariantMap<Int, Int>.new(options)
-  for number in 0..1 << 14 {
-    settings = List.filled_by(14, at => {
-      if ((number >> at) & 1) == 1 { Condition.on(options[at]) } else { Condition.off(options[at]) }
-    })
-
-    numbers.insert(0, number, Condition.all_of(settings))
-  }
+  var numbers = VariantMap<Int, Int>.new(twenty)
+  for number in 0..1 << 14 { numbers.insert(0, number, spelling(twenty[..14], number)) }
 
   answer = numbers.lookup(0)
   confirm(answer.size == 1 << 14 and not answer.has(none), "the entries")

@@ -3,17 +3,12 @@
 import random
 import tasks
 import variantmap { Condition, OptionError, VariantMap }
+import ./support/confirming { confirm }
+import ./support/samples { setting, spelling, twenty }
 
 const limits = tasks.Limits { cpu: :total(10s), memory: 60_000_000 }
-const options: List<Text> = List.filled_by(20, n => "o{(n + 1).zero_pad(2)}")
 
 type Parts = VariantMap<Int, Text>
-
-data Mismatch { what: Text }
-
-fn confirm(is_right: Bool, what: Str) {
-  if not is_right { fail Mismatch { what } }
-}
 
 // Returns the rules that the call's refusal names, or none if it isn't refused for them.
 fn refusal_of(call: fn() fails OptionError) -> List<Text>? {
@@ -24,21 +19,10 @@ fn refusal_of(call: fn() fails OptionError) -> List<Text>? {
   none
 }
 
-// Holds where the options in `fixed` are set as they are in `bits`.
-fn setting(fixed: Int, bits: Int) -> Condition {
-  var parts = List<Condition>()
-  for at, option in options {
-    if ((fixed >> at) & 1) == 0 { continue }
-    parts.push(if ((bits >> at) & 1) == 1 { Condition.on(option) } else { Condition.off(option) })
-  }
-
-  Condition.all_of(parts)
-}
-
-fn build(n: Int) -> Condition { setting((1 << 20) - 1, n * n * n % 1_000_003) }
+fn build(n: Int) -> Condition { spelling(twenty, n * n * n % 1_000_003) }
 
 fn with_builds_withdrawn() -> Parts {
-  var parts = Parts.new(options + ["towbar", "cooling"])
+  var parts = Parts.new(twenty + ["towbar", "cooling"])
   for n in 1..=3000 { parts.add_rule("r{n}", build(n).negated()) }
   parts
 }
@@ -62,12 +46,12 @@ data Catalog { width: Size, rule_count: Size }
 
 // Returns the map, and the setting that its middle rule forbids.
 fn Catalog.drawn(self) -> (Parts, Condition) {
-  var rng = random.new(@width), parts = Parts.new(options + ["towbar"])
+  var rng = random.new(@width), parts = Parts.new(twenty + ["towbar"])
   var middle = Condition.impossible()
   for n in 0..@rule_count {
     var positions = Set<Int>()
-    while positions.size < @width { positions.add(rng.below(options.size)) }
-    withdrawn = setting(positions.keys().sum(at => 1 << at), rng.below(1 << options.size))
+    while positions.size < @width { positions.add(rng.below(twenty.size)) }
+    withdrawn = setting(twenty, positions.keys().sum(at => 1 << at), rng.below(1 << twenty.size))
     parts.add_rule("r{n}", withdrawn.negated())
     if n == @rule_count / 2 { middle = withdrawn }
   }

@@ -3,25 +3,20 @@
 import random
 import tasks
 import variantmap { Condition, Term, VariantMap }
+import ./support/confirming { confirm }
+import ./support/samples { combinations_of, eight, is_met, odd_count_of, spelling, twenty }
 
 const limits = tasks.Limits { cpu: :total(10s), memory: 200_000_000 }
-const options: List<Text> = List.filled_by(20, n => "o{(n + 1).zero_pad(2)}")
 
 type Parts = VariantMap<Int, Text>
-
-data Mismatch { what: Text }
-
-fn confirm(is_right: Bool, what: Str) {
-  if not is_right { fail Mismatch { what } }
-}
 
 fn any_on(names: [Text]) -> Condition { Condition.any_of(names.map(name => Condition.on(name))) }
 
 fn one_of_twenty() {
-  var parts = Parts.new(options)
-  parts.add_rule("paint", Condition.exactly_one_of(options))
+  var parts = Parts.new(twenty)
+  parts.add_rule("paint", Condition.exactly_one_of(twenty))
   for key in 0..200 {
-    for colour in options {
+    for colour in twenty {
       parts.insert(key, colour.replace("o", "v"), Condition.on(colour))
     }
   }
@@ -29,23 +24,23 @@ fn one_of_twenty() {
   for key in 0..200 {
     answer = parts.lookup(key)
     confirm(answer.size == 20 and not answer.has(none), "the entries")
-    for colour in options {
+    for colour in twenty {
       confirm("{answer[colour.replace("o", "v")]}" == colour, colour)
     }
   }
 
-  parts.insert(200, "most", any_on(options[..17]))
+  parts.insert(200, "most", any_on(twenty[..17]))
   most = parts.lookup(200)
   confirm("{most["most"]}" == "not o18 and not o19 and not o20", "seventeen colours")
   confirm("{most[none]}" == "o18 or o19 or o20", "the other three")
 
-  parts.insert(201, "some", any_on(options[..9]))
-  confirm(parts.lookup(201).all((_, when) => when.options() == options[..9]), "nine colours")
+  parts.insert(201, "some", any_on(twenty[..9]))
+  confirm(parts.lookup(201).all((_, when) => when.options() == twenty[..9]), "nine colours")
 }
 
 fn four_groups() -> Parts {
-  var parts = Parts.new(options)
-  for group in options.chunks(5) { parts.add_rule(group[0], Condition.exactly_one_of(group)) }
+  var parts = Parts.new(twenty)
+  for group in twenty.chunks(5) { parts.add_rule(group[0], Condition.exactly_one_of(group)) }
   for key in 0..2000 {
     parts.insert(key, "a", Condition.on("o01"))
     parts.insert(key, "b", Condition.on("o02"))
@@ -81,11 +76,8 @@ fn a_part_replaced_in_every_key() {
 
 // These conditions have half a million terms each, which a lookup mustn't list.
 fn the_longest_formula() {
-  var is_odd = Condition.impossible(), parts = Parts.new(options)
-  for option in options {
-    is_odd = is_odd.unless(Condition.on(option)).or(Condition.on(option).unless(is_odd))
-  }
-
+  is_odd = odd_count_of(twenty)
+  var parts = Parts.new(twenty)
   parts.add_rule("towing", Condition.on("o03").or(Condition.off("o14")))
   for key in 0..200 {
     parts.insert(key, "odd", is_odd)
@@ -96,14 +88,14 @@ fn the_longest_formula() {
 
 // No two options may be on, and each pair has a rule of its own.
 fn a_rule_for_each_pair() {
-  var parts = Parts.new(options)
-  for at, first in options {
-    for second in options[at + 1..] {
+  var parts = Parts.new(twenty)
+  for at, first in twenty {
+    for second in twenty[at + 1..] {
       parts.add_rule("{first} {second}", Condition.at_most_one_of([first, second]))
     }
   }
 
-  confirm(parts.allowed() == Condition.at_most_one_of(options), "what's allowed")
+  confirm(parts.allowed() == Condition.at_most_one_of(twenty), "what's allowed")
   confirm(parts.choose(on: ["o07"]).forced_off().size == 19, "what's forced")
   _ = parts.choose(on: ["o19", "o07"]) catch error {
     confirm(error == :forbidden(["o07 o19"]), "the conflict")
@@ -113,26 +105,16 @@ fn a_rule_for_each_pair() {
   confirm(false, "the refusal")
 }
 
-fn is_met(term: Term, on: [Text]) -> Bool {
-  term.on.all(option => on.has(option)) and not term.off.any(option => on.has(option))
-}
-
 // The model's four options are too few for a long search, so this tries every set of eight. A
 // combination, or a set of options, is a number with a bit for each.
 fn answers_are_simplest_with_eight_options() {
-  names = options[..8]
-  var all: List<List<Text>> = [[]]
-  for name in names { all.append(all.map(on => on + [name])) }
-  exact = all.map(on => Condition.all_of(names.map(name => if on.has(name) {
-    Condition.on(name)
-  } else {
-    Condition.off(name)
-  })))
+  all = combinations_of(eight)
+  exact = List.filled_by(all.size, bits => spelling(eight, bits))
 
   var rng = random.new(1)
   for _ in 0..300 {
     allowed = Set.of(List.filled_by(2 + rng.below(60), _ => rng.below(256))).keys()
-    var parts = Parts.new(names)
+    var parts = Parts.new(eight)
     for bits in allowed { parts.insert(0, "{rng.below(3)}", exact[bits]) }
     parts.add_rule("builds", Condition.any_of(allowed.map(bits => exact[bits])))
 
