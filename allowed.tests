@@ -1,8 +1,9 @@
 // Maps with rules, against the model.
 
 import ./model {
-  Edit, Finish, History, Part, Step, abridgments, after, built, combinations, is_met, replayed,
+  Edit, Finish, History, Part, Step, abridgments, after, built, combinations, replayed,
 }
+import ./test/support/samples { is_met }
 import ./variantmap { Condition, VariantMap }
 
 test "a map gives the parts of each allowed combination, and refuses the others" (

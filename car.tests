@@ -1,23 +1,10 @@
 // A car that has one engine and one colour, and whose towbar needs cooling.
 
-import ./variantmap { Condition, OptionError, VariantMap }
+import ./test/support/car { Parts, answer, car_rules, colours, engines, on }
+import ./test/support/samples { combinations_of }
+import ./variantmap { Condition, OptionError }
 
-type Parts = VariantMap<Text, Text>
-
-const engines: List<Text> = ["petrol", "diesel", "electric"]
-const colours: List<Text> = ["black", "blue", "green", "red", "white"]
 const options: List<Text> = engines + colours + ["towbar", "cooling", "sunroof"]
-
-fn on(option: Str) -> Condition { Condition.on(option) }
-
-fn car_rules() -> List<(Text, Condition)> {
-  [
-    ("engine", Condition.exactly_one_of(engines)),
-    ("paint", Condition.exactly_one_of(colours)),
-    ("towing", on("cooling").or(Condition.off("towbar"))),
-    ("battery", on("electric").and(on("cooling")).negated()),
-  ]
-}
 
 fn fit_tank(edit parts: Parts) {
   parts.insert("tank", "50L", on("petrol"))
@@ -29,11 +16,6 @@ fn car() -> Parts {
   for (name, when) in car_rules() { parts.add_rule(name, when) }
   fit_tank(edit parts)
   parts
-}
-
-// Each of a key's values with its printed condition, in order of value.
-fn answer(parts: Parts, key: Str) -> List<Text> {
-  parts.lookup(key).map((value, when) => "{value else "absent"}: {when}").sorted()
 }
 
 test "a lookup doesn't repeat what the rules say" {
@@ -83,8 +65,7 @@ test "a combination that breaks a rule has no parts list" {
 }
 
 test "70 of the 2,048 combinations are allowed" {
-  var all: List<List<Text>> = [[]]
-  for option in options { all.append(all.map(others => others + [option])) }
+  all = combinations_of(options)
   allowed = car().allowed()
   expect all.size == 2048 and all.count(combination => allowed.holds(combination)) == 70
 }

@@ -1,4 +1,5 @@
-import ./model { Formula, abridgments, combinations, is_met, options_that_matter }
+import ./model { Formula, abridgments, combinations, options_that_matter }
+import ./test/support/samples { is_met }
 
 test "a condition holds where its formula is true" (formula: Formula) {
   condition = formula.condition()

@@ -25,11 +25,12 @@ test "a branch that's reached in two ways is copied once" {
   expect copied.get(Map.of_pairs([("b", true), ("c", true)])) == 1
 }
 
-// Has each of the eight values where a, b and c are set as the bits of its position are.
-fn over_three_options<T: Key + Copy + Owned>(values: [T]) -> Diagram<T> {
+// Has each of the values where the options are set as the bits of its position are. The options
+// have to be in order of name.
+pub fn diagram_of<T: Key + Copy + Owned>(options: [Text], values: [T]) -> Diagram<T> {
   var built = Table.of(Nodes<T>.with_room_for(0))
   var level = values.map(value => built.leaf(value))
-  for option in ["c", "b", "a"] {
+  for option in options.reversed() {
     half = level.size / 2
     level = List.filled_by(half, at => built.branch(Frozen.of(option), level[at], level[half + at]))
   }
@@ -37,20 +38,22 @@ fn over_three_options<T: Key + Copy + Owned>(values: [T]) -> Diagram<T> {
   Diagram.of(built.nodes, level[0])
 }
 
+const three: List<Text> = ["a", "b", "c"]
+
 type Colour = red | green | blue
 
 test "fixing an option leaves the values on that side" (values: [Colour; 8], is_on: Bool) {
   (option, bit) = each(("a", 1), ("b", 2), ("c", 4), ("unused", 0))
   left = List.filled_by(8, at => values[if is_on { at | bit } else { at & ~bit }])
-  smaller = over_three_options(values).restricted(Map.of_pairs([(Text(option), is_on)]))
-  expect smaller == over_three_options(left)
+  smaller = diagram_of(three, values).restricted(Map.of_pairs([(Text(option), is_on)]))
+  expect smaller == diagram_of(three, left)
   expect not smaller.options().has(option)
 }
 
 test "each value gets a mask of where it is" (values: [Colour; 8]) {
-  masks = over_three_options(values).by_value()
+  masks = diagram_of(three, values).by_value()
   expect Set.of(masks.keys()) == Set.of(values)
   for value, mask in masks {
-    expect mask == over_three_options(values.map(other => other == value))
+    expect mask == diagram_of(three, values.map(other => other == value))
   }
 }

@@ -3,26 +3,13 @@
 
 import bytes
 import random
+import ./test/support/samples { eight, setting, spelling }
 import ./variantmap { Condition, VariantMap }
-
-const options: List<Text> = List.filled_by(8, at => "{at}")
 
 // This dwarfs any key over eight options, so a map's memory shows whether it has such a value.
 const large_size = 1 << 20
 
 type Parts = VariantMap<Int, Text>
-
-// Holds where the options in `fixed` are set as they are in `bits`.
-fn setting(fixed: Int, bits: Int) -> Condition {
-  var when = Condition.always()
-  for at, option in options {
-    if ((fixed >> at) & 1) == 0 { continue }
-    when =
-      when.and(if ((bits >> at) & 1) == 1 { Condition.on(option) } else { Condition.off(option) })
-  }
-
-  when
-}
 
 fn memory_of(parts: Parts) -> Int { bytes.memory_size(parts) else panic("a map can be measured") }
 
@@ -30,13 +17,13 @@ fn memory_of(parts: Parts) -> Int { bytes.memory_size(parts) else panic("a map c
 fn any_setting(edit rng: random.Rng) -> Condition {
   var fixed = 255
   for _ in 0..rng.below(4) * rng.below(4) { fixed &= ~(1 << rng.below(8)) }
-  setting(fixed, rng.below(256))
+  setting(eight, fixed, rng.below(256))
 }
 
 // Makes a large key, and then puts it through edits and rules, with `special` among its values.
 fn after_each_change<E>(seed: u8, special: Text, look: fn(Parts) fails E) {
-  var rng = random.new(seed), parts = Parts.new(options)
-  for number in 0..256 { parts.insert(0, "{number}", setting(255, number)) }
+  var rng = random.new(seed), parts = Parts.new(eight)
+  for number in 0..256 { parts.insert(0, "{number}", spelling(eight, number)) }
   for step in 0..60 {
     narrow = any_setting(edit rng)
     when = if rng.below(20) == 0 { narrow.negated() } else { narrow }

@@ -1,5 +1,6 @@
 // A slow, plain model for the tests, in which there are four options and no decision trees.
 
+import ./test/support/samples { combinations_of, spelling }
 import ./variantmap { Condition, Term, VariantMap }
 
 pub type Option = a | b | c | d
@@ -22,11 +23,7 @@ pub type Formula =
 pub fn names() -> List<Text> { Option.all.map(option => Text(option.name)) }
 
 // Each of the 16 combinations, as a list of the options that are on.
-pub fn combinations() -> List<List<Text>> {
-  var all: List<List<Text>> = [[]]
-  for option in Option.all { all.append(all.map(on => on + [Text(option.name)])) }
-  all
-}
+pub fn combinations() -> List<List<Text>> { combinations_of(names()) }
 
 // Returns the options that change `answer` when they alone are switched.
 pub fn options_that_matter<T: Equal>(answer: fn([Text]) -> T) -> List<Text> {
@@ -68,8 +65,10 @@ pub fn Formula.condition(self) -> Condition {
     :any_of(parts) => Condition.any_of(parts.map(part => part.condition()))
     :exactly_one_of(options) => Condition.exactly_one_of(options.map(option => Text(option.name)))
     :at_most_one_of(options) => Condition.at_most_one_of(options.map(option => Text(option.name)))
-    :truth_table(bits) =>
-      Condition.any_of(combinations().filter(on => has_bit(bits, on)).map(on => exactly(on)))
+    :truth_table(bits) => {
+      true_in = combinations().filter(on => has_bit(bits, on))
+      Condition.any_of(true_in.map(on => spelling(names(), number_of(on))))
+    }
   }
 }
 
@@ -77,20 +76,12 @@ fn count_on(options: [Option], on: [Text]) -> Int {
   Option.all.count(option => options.has(option) and on.has(option.name))
 }
 
-fn has_bit(bits: u16, on: [Text]) -> Bool {
-  position = Option.all.sum(option => if on.has(option.name) { 1 << Int(option) } else { 0 })
-  ((Int(bits) >> position) & 1) == 1
+// The number of a combination, which is also its bit in a truth table.
+fn number_of(on: [Text]) -> Int {
+  Option.all.sum(option => if on.has(option.name) { 1 << Int(option) } else { 0 })
 }
 
-fn exactly(on: [Text]) -> Condition {
-  Condition.all_of(Option.all.map(option => {
-    if on.has(option.name) { Condition.on(option.name) } else { Condition.off(option.name) }
-  }))
-}
-
-pub fn is_met(term: Term, on: [Text]) -> Bool {
-  term.on.all(option => on.has(option)) and not term.off.any(option => on.has(option))
-}
+fn has_bit(bits: u16, on: [Text]) -> Bool { ((Int(bits) >> number_of(on)) & 1) == 1 }
 
 // Each way to leave out one term, or one option of a term.
 pub fn abridgments(terms: [Term]) -> List<List<Term>> {

@@ -1,17 +1,16 @@
 // Replacing a value wherever it's used.
 
 import ./model { Edit, Finish, Formula, History, Part, Step, after, replayed }
+import ./test/support/car { Parts, answer, car_rules, engines, on }
 import ./variantmap { Condition, VariantMap }
 
-type Parts = VariantMap<Text, Text>
-
-fn on(option: Str) -> Condition { Condition.on(option) }
-
+// This car comes in no colours, so it has no rule about paint.
 fn car() -> Parts {
-  var parts = Parts.new(["petrol", "diesel", "electric", "towbar", "cooling", "sport"])
-  parts.add_rule("engine", Condition.exactly_one_of(["petrol", "diesel", "electric"]))
-  parts.add_rule("towing", on("cooling").or(Condition.off("towbar")))
-  parts.add_rule("battery", on("electric").and(on("cooling")).negated())
+  var parts = Parts.new(engines + ["towbar", "cooling", "sport"])
+  for (name, when) in car_rules() {
+    if name != "paint" { parts.add_rule(name, when) }
+  }
+
   parts.insert("seat", "B1")
   parts.insert("wheel", "B1")
   parts.insert("wheel", "B2", on("sport"))
@@ -20,11 +19,6 @@ fn car() -> Parts {
   parts.insert("tank", "B3", on("petrol"))
   parts.insert("tank", "B4", on("diesel"))
   parts
-}
-
-// Each of a key's values with its printed condition, in order of value.
-fn answer(parts: Parts, key: Str) -> List<Text> {
-  parts.lookup(key).map((value, when) => "{value else "absent"}: {when}").sorted()
 }
 
 test "a part is replaced wherever it's used, and not in a copy" {

@@ -2,6 +2,7 @@ import sim
 import ./model {
   Choices, Edit, Finish, Part, built, combinations, edited, names, options_that_matter, replayed,
 }
+import ./test/support/samples { eight, spelling, twenty }
 
 fn car() -> VariantMap<Text, Text> {
   var parts = VariantMap<Text, Text>.new(["sport", "sunroof", "towbar"])
@@ -280,19 +281,10 @@ test "the keys that a replacement changes share one copy of the new value" {
   expect map.get(49) == value
 }
 
-const eight: List<Text> = List.filled_by(8, at => "o{at + 1}")
-
-// Holds in the combination that spells the number in binary, with o1 as the lowest digit.
-fn spelling(number: Int) -> Condition {
-  Condition.all_of(List.filled_by(8, at => {
-    if ((number >> at) & 1) == 1 { Condition.on(eight[at]) } else { Condition.off(eight[at]) }
-  }))
-}
-
 // Gives key 0 its own value in each of these combinations of eight options, in turn.
 fn numbered(numbers: [Int]) -> VariantMap<Int, Int> {
   var map = VariantMap<Int, Int>.new(eight)
-  for number in numbers { map.insert(0, number, spelling(number)) }
+  for number in numbers { map.insert(0, number, spelling(eight, number)) }
   map
 }
 
@@ -340,16 +332,14 @@ test "a rule that forbids all of a large key leaves no trace of it" {
 
 test "a value that a large key has lost and got again is replaced just where it is now" {
   var map = odd_numbers()
-  map.remove(0, spelling(5))
+  map.remove(0, spelling(eight, 5))
   expect map.replace(5, 1000).is_empty()
 
-  map.insert(0, 5, spelling(2))
+  map.insert(0, 5, spelling(eight, 2))
   expect map.replace(5, 1000) == [0]
   expect map.get(0, ["o2"]) == 1000 and map.get(0, ["o1", "o3"]) is none
   expect map.lookup(0).size == 129
 }
-
-const twenty: List<Text> = List.filled_by(20, n => "o{(n + 1).zero_pad(2)}")
 
 fn branches_of(map: VariantMap<Int, Int>) -> Int {
   map.drafts.get(0)?.diagram().nodes.list.size else 0
