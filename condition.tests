@@ -1,4 +1,4 @@
-import ./model { Formula, abridgments, combinations, options_that_matter }
+import ./test/support/model { Formula, abridgments, combinations, options_that_matter }
 import ./test/support/samples { is_met }
 
 test "a condition holds where its formula is true" (formula: Formula) {

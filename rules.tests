@@ -1,5 +1,8 @@
+// The Rules type by itself, and which rules it blames for a refusal. The tests of whole maps with
+// rules are in test/.
+
 import random
-import ./model { Formula, combinations }
+import ./test/support/model { Formula, combinations }
 
 fn leave_a_combination(formulas: [Formula]) -> Bool {
   combinations().any(on => formulas.all(formula => formula.is_true(on)))

@@ -1,5 +1,5 @@
 import sim
-import ./model {
+import ./test/support/model {
   Choices, Edit, Finish, Part, built, combinations, edited, names, options_that_matter, replayed,
 }
 import ./test/support/samples { eight, spelling, twenty }

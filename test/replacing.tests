@@ -1,8 +1,8 @@
 // Replacing a value wherever it's used.
 
-import ./model { Edit, Finish, Formula, History, Part, Step, after, replayed }
-import ./test/support/car { Parts, answer, car_rules, engines, on }
-import ./variantmap { Condition, VariantMap }
+import variantmap { Condition, VariantMap }
+import ./support/model { Edit, Finish, Formula, History, Part, Step, after, replayed }
+import ./support/car { Parts, answer, car_rules, engines, on }
 
 // This car comes in no colours, so it has no rule about paint.
 fn car() -> Parts {

@@ -1,7 +1,7 @@
 // A slow, plain model for the tests, in which there are four options and no decision trees.
 
-import ./test/support/samples { combinations_of, spelling }
-import ./variantmap { Condition, Term, VariantMap }
+import variantmap { Condition, Term, VariantMap }
+import ./samples { combinations_of, spelling }
 
 pub type Option = a | b | c | d
 

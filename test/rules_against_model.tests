@@ -1,10 +1,10 @@
-// Maps with rules, against the model.
+// Maps with rules, after generated steps that the model takes too.
 
-import ./model {
+import ./support/model {
   Edit, Finish, History, Part, Step, abridgments, after, built, combinations, replayed,
 }
-import ./test/support/samples { is_met }
-import ./variantmap { Condition, VariantMap }
+import variantmap { Condition, VariantMap }
+import ./support/samples { is_met }
 
 test "a map gives the parts of each allowed combination, and refuses the others" (
   steps: List<Step>,

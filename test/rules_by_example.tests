@@ -1,8 +1,8 @@
-// A car that has one engine and one colour, and whose towbar needs cooling.
+// Maps with rules, in worked examples. Most are of a car with eleven options and four rules.
 
-import ./test/support/car { Parts, answer, car_rules, colours, engines, on }
-import ./test/support/samples { combinations_of }
-import ./variantmap { Condition, OptionError }
+import variantmap { Condition, OptionError }
+import ./support/car { Parts, answer, car_rules, colours, engines, on }
+import ./support/samples { combinations_of }
 
 const options: List<Text> = engines + colours + ["towbar", "cooling", "sunroof"]
 
