@@ -1,8 +1,8 @@
-import sim
+// A map's calls, where it has no rules.
+
 import ./test/support/model {
   Choices, Edit, Finish, Part, built, combinations, edited, names, options_that_matter, replayed,
 }
-import ./test/support/samples { eight, spelling, twenty }
 
 fn car() -> VariantMap<Text, Text> {
   var parts = VariantMap<Text, Text>.new(["sport", "sunroof", "towbar"])
@@ -227,150 +227,10 @@ test "an unknown option that makes no difference to a condition is accepted" {
   expect parts.get("wing") == "carbon"
 }
 
-test "a large value isn't copied for each way to meet its condition" {
-  options = List.filled_by(20, n => "option_{n.zero_pad(2)}")
-  pairs =
-    List.filled_by(10, n => Condition.on(options[2 * n]).and(Condition.on(options[2 * n + 1])))
-  has_a_pair = Condition.any_of(pairs)
-  var parts = VariantMap<Text, Text>.new(options)
-  manual = "x".repeat(100_000)
-  expect sim.bytes_allocated(() => parts.insert("manual", manual, has_a_pair)) < 20 * manual.size
-}
+// The tests in test/ can't see how a key is stored, so they ask these.
 
-// This dwarfs any tree over four options, so the memory that a call takes counts its copies.
-const large_size = 100_000
+pub fn is_left_open(map: VariantMap<Int, Int>, key: Int) -> Bool { map.drafts[key] is :open(_) }
 
-fn large(finish: Finish) -> Text { "x".repeat(large_size - finish.name.size) + finish.name }
-
-fn copies_made_by<E>(call: fn() fails E) -> Int { sim.bytes_allocated(call) / large_size }
-
-test "a call only copies the values that it's given or returns" (
-  edits: List<Edit>,
-  choices: Choices,
-  part: Part,
-) {
-  var map = VariantMap<Part, Text>.new(names())
-  for change in edits {
-    when = change.when.condition()
-    match change.effect {
-      :put(key, some(finish)) => {
-        value = large(finish)
-        expect copies_made_by(() => map.insert(key, value, when)) <= 1
-      }
-      :put(key, none) => expect copies_made_by(() => map.remove(key, when)) == 0
-      :replacement(from, to) => {
-        (old_value, new_value) = (large(from), large(to))
-        expect copies_made_by(() => { _ = map.replace(old_value, new_value, when) }) <= 2
-      }
-    }
-  }
-
-  on = choices.set_to(true)
-  value_count = map.lookup(part).count((value, _) => value is not none)
-  expect copies_made_by(() => { _ = map.choose(on, choices.set_to(false)) }) == 0
-  expect copies_made_by(() => { _ = map.lookup(part) }) <= value_count
-  expect copies_made_by(() => { _ = map.get(part, on) }) <= 1
-  expect copies_made_by(() => { _ = map.to_map(on) }) <= map.to_map(on).size
-}
-
-test "the keys that a replacement changes share one copy of the new value" {
-  var map = VariantMap<Int, Text>.new([])
-  for key in 0..50 { map.insert(key, "small") }
-  value = large(:glass)
-  expect copies_made_by(() => { _ = map.replace("small", value) }) <= 1
-  expect map.get(49) == value
-}
-
-// Gives key 0 its own value in each of these combinations of eight options, in turn.
-fn numbered(numbers: [Int]) -> VariantMap<Int, Int> {
-  var map = VariantMap<Int, Int>.new(eight)
-  for number in numbers { map.insert(0, number, spelling(eight, number)) }
-  map
-}
-
-// Four options are too few for the model's keys to be left open between edits, as these are.
-test "a large key shows no trace of the order of its edits" {
-  numbers = List.filled_by(each(100, 150, 256), number => number)
-  (up, down) = (numbered(numbers), numbered(numbers.reversed()))
-  expect up.drafts[0] is :open(_)
-  expect up == down and up != numbered(numbers[1..])
-  expect up.lookup(0) == down.lookup(0)
-  expect up.choose(on: ["o4"]) == down.choose(on: ["o4"])
-  expect up.to_map(["o1", "o3"]) == Map.of_pairs([(0, 5)])
-}
-
-test "a copy of a large key is edited alone, and can be removed without a trace" {
-  original = numbered(List.filled_by(256, number => number))
-  var map = copy original
-  map.remove(0, Condition.on("o1"))
-  expect map.get(0, ["o1"]) is none and original.get(0, ["o1"]) == 1
-  map.remove(0, Condition.off("o1"))
-  expect map.keys().is_empty() and map == numbered([]) and map != original and original != map
-}
-
-test "a large key isn't listed for a value that it has lost, though it still keeps that leaf" {
-  original = numbered(List.filled_by(256, number => number))
-  var map = copy original
-  expect map.replace(5, -5) == [0] and map.drafts[0] is :open(_)
-  expect map.get(0, ["o1", "o3"]) == -5 and original.get(0, ["o1", "o3"]) == 5
-  expect map.replace(5, 6).is_empty()
-  expect map.replace(-5, 5) == [0] and map == original
-}
-
-fn odd_numbers() -> VariantMap<Int, Int> { numbered(List.filled_by(128, at => 2 * at + 1)) }
-
-test "a rule that forbids all of a large key leaves no trace of it" {
-  var map = odd_numbers(), blank = numbered([])
-  expect map.lookup(0).size == 129
-  map.add_rule("even", Condition.off("o1"))
-  blank.add_rule("even", Condition.off("o1"))
-
-  answer = map.lookup(0)
-  expect answer.size == 1 and "{answer[none]}" == "always"
-  expect map.keys().is_empty() and map == blank
-}
-
-test "a value that a large key has lost and got again is replaced just where it is now" {
-  var map = odd_numbers()
-  map.remove(0, spelling(eight, 5))
-  expect map.replace(5, 1000).is_empty()
-
-  map.insert(0, 5, spelling(eight, 2))
-  expect map.replace(5, 1000) == [0]
-  expect map.get(0, ["o2"]) == 1000 and map.get(0, ["o1", "o3"]) is none
-  expect map.lookup(0).size == 129
-}
-
-fn branches_of(map: VariantMap<Int, Int>) -> Int {
-  map.drafts.get(0)?.diagram().nodes.list.size else 0
-}
-
-// The steps are taken in order of rank. One with no value is a removal.
-data SingleStep { rank: u8, is_on: Bool, value: u8? }
-
-test "an insert or a removal under each of twenty options makes at most 231 branches" (
-  steps: [SingleStep; 20],
-) {
-  var map = VariantMap<Int, Int>.new(twenty)
-  for at in List.filled_by(20, at => at).sorted_by(at => steps[at].rank) {
-    when = if steps[at].is_on { Condition.on(twenty[at]) } else { Condition.off(twenty[at]) }
-    if steps[at].value is some(value) { map.insert(0, value, when) } else { map.remove(0, when) }
-  }
-
-  expect branches_of(map) <= 231
-}
-
-test "twenty colours reach that bound, and replacements can pass it" {
-  var painted = VariantMap<Int, Int>.new(twenty), map = VariantMap<Int, Int>.new(twenty)
-  for at, option in twenty { painted.insert(0, at, Condition.on(option)) }
-  expect branches_of(painted) == 231
-
-  map.insert(0, 0, Condition.on("o10"))
-  for n in 1..=9 {
-    _ = map.replace(0, n, Condition.on(twenty[n - 1]))
-    _ = map.replace(n, 0, Condition.on(twenty[n + 9]))
-  }
-
-  map.remove(0, Condition.on("o20"))
-  expect branches_of(map) == 1555
+pub fn branch_count(map: VariantMap<Int, Int>, key: Int) -> Int {
+  map.drafts.get(key)?.diagram().nodes.list.size else 0
 }
