@@ -39,7 +39,7 @@ internal fn Condition.simplest_within(self, allowed: Condition) -> Condition {
     }
   }
 
-  var widened = Map<Id, Answer>(), narrowed = Map<Id, Answer>(), done = Map<(Id, Id), Answer>()
+  var widened = Map<Id, Spread>(), narrowed = Map<Id, Spread>(), done = Map<(Id, Id), Answer>()
   wider = spread(edit logic, needed, true, named, edit widened)
   narrower = spread(edit logic, room, false, named, edit narrowed)
   proof spreads_stay_apart(SpecMap.of(named), needed, room, wider, narrower)
@@ -50,6 +50,9 @@ internal fn Condition.simplest_within(self, allowed: Condition) -> Condition {
   simplest
 }
 
+// What `spread` has made of a piece. It's kept under the piece's id.
+type Spread { piece: ProofOnly<Piece>, made: Piece }
+
 // Returns a piece that depends only on the named options. It has `value` wherever some setting of
 // the others gives this one that value.
 fn spread(
@@ -57,7 +60,7 @@ fn spread(
   piece: Piece,
   value: Bool,
   named: Map<Text, Bool>,
-  edit done: Map<Id, Answer>,
+  edit done: Map<Id, Spread>,
 ) -> Piece {
   proved require logic.has(piece) and are_spread(done, value, SpecMap.of(named), logic)
   proved require every _, is_named in named { is_named }
@@ -89,12 +92,9 @@ fn spread(
 
   spec sides = Sides { option: option.value, whole: piece, off: piece_off, on: piece_on }
   proof spreads_join(sides, value, SpecMap.of(named), off, on, made)
-  done[piece.id] = Answer { needed: proof_only(piece), room: proof_only(piece), made }
+  done[piece.id] = Spread { piece: proof_only(piece), made }
   made
 }
-
-// What a walk has made of two pieces. It's kept under their ids, so that they're only walked once.
-type Answer { needed: ProofOnly<Piece>, room: ProofOnly<Piece>, made: Piece }
 
 // Returns what `cover` would, without listing terms that may run to half a million. The two have to
 // take the same steps: only then does `terms` find those same terms again from the result alone, so
@@ -144,14 +144,6 @@ fn between(
   made
 }
 
-spec fn Answer.is_for(self, needed: Id, room: Id, logic: Logic) -> Bool {
-  @needed.id == needed
-    and @room.id == room
-    and logic.has(@needed)
-    and logic.has(@room)
-    and logic.has(@made)
-}
-
 spec fn is_between(made: Piece, needed: Piece, room: Piece) -> Bool {
   opaque
 
@@ -187,9 +179,12 @@ spec fn reaches(piece: Piece, value: Bool, set: Combination, c: Combination) -> 
   any other: Combination { agree_on(set, other, c) and piece.at(other) == value }
 }
 
-spec fn are_spread(done: Map<Id, Answer>, value: Bool, set: Combination, logic: Logic) -> Bool {
-  every id, answer in done {
-    answer.is_for(id, id, logic) and is_spread(answer.made, answer.needed, value, set)
+spec fn are_spread(done: Map<Id, Spread>, value: Bool, set: Combination, logic: Logic) -> Bool {
+  every id, known in done {
+    known.piece.id == id
+      and logic.has(known.piece)
+      and logic.has(known.made)
+      and is_spread(known.made, known.piece, value, set)
   }
 }
 
