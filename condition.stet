@@ -1,6 +1,6 @@
 // Conditions on named options, such as "sunroof and not towbar".
 
-part fewest, proofs/fewest, simplest, terms, walks
+part cover, fewest, proofs/fewest, simplest, terms, walks
 
 import ./diagram { Diagram }
 import ./draft { Draft, overwritten }

@@ -39,11 +39,13 @@ internal fn Condition.simplest_within(self, allowed: Condition) -> Condition {
     }
   }
 
-  var widened = Map<Id, Spread>(), narrowed = Map<Id, Spread>(), done = Map<(Id, Id), Answer>()
+  var widened = Map<Id, Spread>(), narrowed = Map<Id, Spread>()
   wider = spread(edit logic, needed, true, named, edit widened)
   narrower = spread(edit logic, room, false, named, edit narrowed)
   proof spreads_stay_apart(SpecMap.of(named), needed, room, wider, narrower)
-  made = between(edit logic, wider, narrower, edit done)
+
+  var trail = Trail { lists_terms: false }
+  made = cover(edit logic, wider, narrower, edit trail)
   simplest = Condition { diagram: logic.diagram(made) }
   proof pigeonhole(tested_by(made.tree).keys(), option => option, named.keys())
   proof is_shortest_when_within(simplest, allowed, needed, room, named.size)
@@ -94,66 +96,6 @@ fn spread(
   proof spreads_join(sides, value, SpecMap.of(named), off, on, made)
   done[piece.id] = Spread { piece: proof_only(piece), made }
   made
-}
-
-// Returns what `cover` would, without listing terms that may run to half a million. The two have to
-// take the same steps: only then does `terms` find those same terms again from the result alone, so
-// that they have nothing to spare within the room.
-fn between(
-  edit logic: Logic,
-  needed: Piece,
-  room: Piece,
-  edit done: Map<(Id, Id), Answer>,
-) -> Piece {
-  proved require logic.has(needed) and logic.has(room) and implies(needed, room)
-  proved require are_between(done, logic)
-  decreases options_in(needed, room).size()
-  claim terminates
-  claim logic.extends(old logic) and logic.has(result) and are_between(done, logic)
-  claim implies(needed, result) and implies(result, room) and result.keeps_to(needed, room)
-
-  if logic.top(needed) is :leaf(false) { return needed }
-  if logic.top(room) is :leaf(true) { return room }
-  if done.get((needed.id, room.id)) is some(known) { return known.made }
-
-  option = first_option(logic, needed, room)
-  (needed_off, needed_on) = logic.sides(needed, option.value)
-  (room_off, room_on) = logic.sides(room, option.value)
-
-  only_on = logic.unless(needed_on, room_off)
-  proof fewer_options_without(option, needed, room, only_on, room_on)
-
-  // allow(deep-input): it goes one level deeper for each option that the two depend on.
-  covered_on = between(edit logic, only_on, room_on, edit done)
-
-  only_off = logic.unless(needed_off, room_on)
-  proof fewer_options_without(option, needed, room, only_off, room_off)
-  covered_off = between(edit logic, only_off, room_off, edit done)
-
-  rest_on = logic.unless(needed_on, covered_on)
-  rest_off = logic.unless(needed_off, covered_off)
-  rest = logic.or(rest_on, rest_off)
-  room_both = logic.and(room_on, room_off)
-  proof fewer_options_without(option, needed, room, rest, room_both)
-  covered_both = between(edit logic, rest, room_both, edit done)
-
-  covered_one = logic.branch(option, covered_off, covered_on)
-  made = logic.or(covered_one, covered_both)
-  prove implies(needed, made) and implies(made, room) and made.keeps_to(needed, room)
-  done[(needed.id, room.id)] = Answer { needed: proof_only(needed), room: proof_only(room), made }
-  made
-}
-
-spec fn is_between(made: Piece, needed: Piece, room: Piece) -> Bool {
-  opaque
-
-  implies(needed, made) and implies(made, room) and made.keeps_to(needed, room)
-}
-
-spec fn are_between(done: Map<(Id, Id), Answer>, logic: Logic) -> Bool {
-  every ids, answer in done {
-    answer.is_for(ids.0, ids.1, logic) and is_between(answer.made, answer.needed, answer.room)
-  }
 }
 
 spec fn is_spread(made: Piece, piece: Piece, value: Bool, set: Combination) -> Bool {

@@ -17,11 +17,10 @@ pub fn Condition.terms(self) -> List<Term> {
     }
   }
 
-  var terms = List<Term>(), path = Term {}
   (start, whole) = Logic.of(@diagram)
-  var logic = start
-  _ = cover(edit logic, whole, whole, edit path, edit terms)
-  terms
+  var logic = start, trail = Trail { lists_terms: true }
+  _ = cover(edit logic, whole, whole, edit trail)
+  trail.terms
 }
 
 // Prints as in "(roof and tow) or not sport", or as "always" or "never".
@@ -44,72 +43,6 @@ Condition is Shown {
       }
     }
   }
-}
-
-// Adds terms that cover all of `needed` and nothing outside `room`, each starting with `path`,
-// and returns what they cover. This is Minato and Morreale's irredundant sum of products. The
-// tree's own paths would be simpler to list, but they'd print "a or b" as "a or (b and not a)".
-// `between` has to take the same steps, so change both or neither.
-fn cover(
-  edit logic: Logic,
-  needed: Piece,
-  room: Piece,
-  edit path: Term,
-  edit terms: List<Term>,
-) -> Piece {
-  proved require logic.has(needed) and logic.has(room) and implies(needed, room)
-  decreases options_in(needed, room).size()
-  claim terminates
-  claim logic.extends(old logic) and logic.has(result)
-  claim implies(needed, result) and implies(result, room)
-  claim path == old path
-  claim every c: Combination {
-    any_is_met(terms, c) == (any_is_met(old terms, c) or (path.at(c) and result.at(c)))
-  }
-
-  claim result.keeps_to(needed, room)
-  claim every term in terms {
-    (old terms).has(term) or every option: Text {
-      if term.mentions(option) {
-        path.mentions(option) or needed.mentions(option) or room.mentions(option)
-      }
-    }
-  }
-
-  if logic.top(needed) is :leaf(false) { return needed }
-  if logic.top(room) is :leaf(true) {
-    terms.push(path)
-    return room
-  }
-
-  option = first_option(logic, needed, room)
-  (needed_off, needed_on) = logic.sides(needed, option.value)
-  (room_off, room_on) = logic.sides(room, option.value)
-
-  // A term only names the option where the other setting has no room.
-  only_on = logic.unless(needed_on, room_off)
-  proof fewer_options_without(option, needed, room, only_on, room_on)
-  path.on.push(option.value)
-
-  // allow(deep-input): it goes one level deeper for each option that the condition depends on.
-  covered_on = cover(edit logic, only_on, room_on, edit path, edit terms)
-  _ = path.on.pop()
-
-  only_off = logic.unless(needed_off, room_on)
-  proof fewer_options_without(option, needed, room, only_off, room_off)
-  path.off.push(option.value)
-  covered_off = cover(edit logic, only_off, room_off, edit path, edit terms)
-  _ = path.off.pop()
-
-  rest_on = logic.unless(needed_on, covered_on)
-  rest_off = logic.unless(needed_off, covered_off)
-  rest = logic.or(rest_on, rest_off)
-  room_both = logic.and(room_on, room_off)
-  proof fewer_options_without(option, needed, room, rest, room_both)
-  covered_both = cover(edit logic, rest, room_both, edit path, edit terms)
-
-  covered_one = logic.branch(option, covered_off, covered_on)
-  logic.or(covered_one, covered_both)
 }
 
 fn Term.words(self) -> Text {

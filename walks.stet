@@ -1,4 +1,4 @@
-// What the recursive walks in terms.stet, fewest.stet and simplest.stet have in common.
+// What the recursive walks in cover.stet, fewest.stet and simplest.stet have in common.
 //
 // They look for a condition that holds in all of `needed`, and has `room` to hold in some other
 // combinations too. Each step deals with the first option that's left, and recurses on its sides.
