@@ -2,8 +2,9 @@
 
 part cover, fewest, proofs/fewest, simplest, terms, walks
 
+import ./change { overwritten }
 import ./diagram { Diagram }
-import ./draft { Draft, overwritten }
+import ./draft { Draft }
 import ./lemmas { difference, goes_by_settings, is_canonical, skips_earlier }
 import ./logic { Logic, Piece }
 import ./nodes { Id }

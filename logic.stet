@@ -12,14 +12,14 @@ pub type Logic {
   nowhere: Id,
   everywhere: Id,
 
-  // The answer to each question that has come up.
-  done: Map<Question, Id> = Map(),
+  // What each tree, mask and change that has come up has made.
+  done: Map<(Id, Id, Change), Id> = Map(),
 }
   claim @table.has(@nowhere, :leaf(false)) and @table.has(@everywhere, :leaf(true))
-  claim every question, made in @done { question.gives(made, @table.trees()) }
+  claim every key, made in @done { key.2.gives(made, key.0, key.1, @table.trees()) }
 
-// Asks for the tree at `id`, with `value` wherever the one at `mask` is `marked`.
-type Question { id: Id, mask: Id, marked: Bool, value: Bool }
+// One edit, which puts `value` wherever a mask is `marked`.
+type Change { marked: Bool, value: Bool }
 
 // One of a Logic's conditions.
 pub type Piece { pub readonly id: Id, pub readonly tree: ProofOnly<Tree<Bool>> }
@@ -104,7 +104,7 @@ pub fn Logic.and(edit self, a: Piece, b: Piece) -> Piece {
   claim @extends(old self) and @has(result) and result.keeps_to(a, b)
   claim every c: Combination { result.at(c) == (a.at(c) and b.at(c)) }
 
-  made = @answer(Question { id: a.id, mask: b.id, marked: false, value: false })
+  made = @apply(Change { marked: false, value: false }, a.id, b.id)
   @piece(made)
 }
 
@@ -113,7 +113,7 @@ pub fn Logic.or(edit self, a: Piece, b: Piece) -> Piece {
   claim @extends(old self) and @has(result) and result.keeps_to(a, b)
   claim every c: Combination { result.at(c) == (a.at(c) or b.at(c)) }
 
-  made = @answer(Question { id: a.id, mask: b.id, marked: true, value: true })
+  made = @apply(Change { marked: true, value: true }, a.id, b.id)
   @piece(made)
 }
 
@@ -122,33 +122,35 @@ pub fn Logic.unless(edit self, a: Piece, b: Piece) -> Piece {
   claim @extends(old self) and @has(result) and result.keeps_to(a, b)
   claim every c: Combination { result.at(c) == (a.at(c) and not b.at(c)) }
 
-  made = @answer(Question { id: a.id, mask: b.id, marked: true, value: false })
+  made = @apply(Change { marked: true, value: false }, a.id, b.id)
   @piece(made)
 }
 
-// This is the walk that edits a draft, but with the mask in the same table.
-fn Logic.answer(edit self, question: Question) -> Id {
-  proved require question.id < @table.trees().size and question.mask < @table.trees().size
-  decreases question.id + question.mask
+// This is `Change.apply` in change.stet, step for step, but the mask is in the table being edited,
+// and one `done` serves every change. The two are kept apart for speed. As one walk they'd need one
+// kind of key for `done`, and keeping a map for each kind of change made lookups up to 2% slower.
+fn Logic.apply(edit self, change: Change, id: Id, mask: Id) -> Id {
+  proved require id < @table.trees().size and mask < @table.trees().size
+  decreases id + mask
   claim terminates
-  claim @table.extends(old @table) and question.gives(result, @table.trees())
+  claim @table.extends(old @table) and change.gives(result, id, mask, @table.trees())
 
-  leaf = if question.value { @everywhere } else { @nowhere }
-  test = match @table.nodes.list[question.mask] {
-    :leaf(only) => return if only == question.marked { leaf } else { question.id }
+  leaf = if change.value { @everywhere } else { @nowhere }
+  test = match @table.nodes.list[mask] {
+    :leaf(only) => return if only == change.marked { leaf } else { id }
     :fork(fork) => fork
   }
 
-  if question.id == leaf { return leaf }
-  if @done.get(question) is some(known) { return known }
+  if id == leaf { return id }
+  if @done.get((id, mask, change)) is some(known) { return known }
 
-  (option, off, on) = @table.nodes.split_with(question.id, question.mask, test)
+  (option, off, on) = @table.nodes.split_with(id, mask, test)
 
   // allow(deep-input): it goes one level deeper for each option that the two depend on.
-  new_off = @answer(Question { ..question, id: off.0, mask: off.1 })
-  new_on = @answer(Question { ..question, id: on.0, mask: on.1 })
+  new_off = @apply(change, off.0, off.1)
+  new_on = @apply(change, on.0, on.1)
   made = @table.branch(option, new_off, new_on)
-  @done[question] = made
+  @done[(id, mask, change)] = made
   made
 }
 
@@ -184,9 +186,9 @@ pub spec fn Piece.keeps_to(self, a: Piece, b: Piece) -> Bool {
     }
 }
 
-spec fn Question.gives(self, made: Id, trees: [Tree<Bool>]) -> Bool {
+spec fn Change.gives(self, made: Id, id: Id, mask: Id, trees: [Tree<Bool>]) -> Bool {
   made < trees.size
-    and @id < trees.size
-    and @mask < trees.size
-    and trees[made] == trees[@id].overwritten(trees[@mask], @marked, @value)
+    and id < trees.size
+    and mask < trees.size
+    and trees[made] == trees[id].overwritten(trees[mask], @marked, @value)
 }
