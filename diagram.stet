@@ -1,10 +1,9 @@
 // A decision tree as it's stored, with one node for each different branch.
 
-part copier, filling, proofs/filling, restricting, splitting
+part copier, proofs/slots, restricting, slots, splitting
 
 import ./lemmas { difference, ignores_other_choices, is_canonical }
 import ./nodes { Fork, Id, Node, Nodes }
-import ./slots { Slot, Slots }
 import ./table { Table }
 import ./tree { Combination, Tree, branch }
 

@@ -4,7 +4,10 @@ import ./nodes { Fork, Id, Node, Nodes }
 import ./tree { Tree }
 
 // Up to this many nodes, searching the list is quicker than making an index.
-pub const small_size = 64
+pub const max_unindexed_size = 64
+
+// How many nodes a table of this size can gain before its index may have to be rebuilt.
+pub fn headroom(size: Size) -> Size { size / 2 }
 
 pub type Table<T: Key + Copy + Owned> {
   pub readonly nodes: Nodes<T>,
@@ -45,9 +48,11 @@ fn Table.find(edit self, node: Node<T>) -> Id? {
   claim @nodes == old @nodes
   claim if result is some(id) { @nodes.list.get(id) == node } else { not @nodes.list.has(node) }
 
-  if @nodes.list.size > small_size {
-    // A draft grows by up to half before it's laid out again.
-    if @index.is_empty() { @index.reserve(@nodes.list.size + @nodes.list.size / 2) }
+  if @nodes.list.size > max_unindexed_size {
+    if @index.is_empty() {
+      @index.reserve(@nodes.list.size + headroom(@nodes.list.size))
+    }
+
     for id in @index.size..@nodes.list.size {
       invariant @nodes == old @nodes and @index.keys() == @nodes.list[..id]
 

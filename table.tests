@@ -1,5 +1,5 @@
 test "a tree that's built again gets the node that it had, in a small table or a large one" {
-  count = each(1, small_size / 2, small_size / 2 + 1, 4 * small_size)
+  count = each(1, max_unindexed_size / 2, max_unindexed_size / 2 + 1, 4 * max_unindexed_size)
   var built = Table.of(Nodes<Int>.with_room_for(0))
   zero = built.leaf(0)
   for _ in 0..2 {

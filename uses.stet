@@ -1,4 +1,5 @@
 // Tracks which of a list's nodes a tree still uses, at a cost that follows what each edit changes.
+// draft.stet says why.
 
 part proofs/uses
 
