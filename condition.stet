@@ -16,34 +16,35 @@ pub type Condition { internal readonly diagram: Diagram<Bool> }
 
 Condition is Equal
 
-internal fn Condition.of(mask: Diagram<Bool>) -> Condition { Condition { diagram: mask } }
+// Holds where the mask is true.
+internal fn Condition.of(take mask: Diagram<Bool>) -> Condition { Condition { diagram: mask } }
 
 // Holds in every combination.
 pub fn Condition.always() -> Condition {
   claim every c: Combination { result.at(c) }
 
-  Condition { diagram: Diagram.leaf(true) }
+  Condition.of(Diagram.leaf(true))
 }
 
 // Holds in no combination.
 pub fn Condition.impossible() -> Condition {
   claim every c: Combination { not result.at(c) }
 
-  Condition { diagram: Diagram.leaf(false) }
+  Condition.of(Diagram.leaf(false))
 }
 
 // Holds where the option is on.
 pub fn Condition.on(option: Str) -> Condition {
   claim every c: Combination { result.at(c) == (c.get(option) == true) }
 
-  Condition { diagram: Diagram.test(option, off: false, on: true) }
+  Condition.of(Diagram.test(option, off: false, on: true))
 }
 
 // Holds where the option is off.
 pub fn Condition.off(option: Str) -> Condition {
   claim every c: Combination { result.at(c) == (c.get(option) != true) }
 
-  Condition { diagram: Diagram.test(option, off: true, on: false) }
+  Condition.of(Diagram.test(option, off: true, on: false))
 }
 
 pub fn Condition.negated(self) -> Condition {
@@ -58,7 +59,7 @@ pub fn Condition.and(self, other: Condition) -> Condition {
   claim result.keeps_to(self, other)
 
   if @diagram.top() is :leaf(true) { return other }
-  Condition { diagram: overwritten(@diagram, other.diagram, marked: false, value: false) }
+  Condition.of(overwritten(@diagram, other.diagram, marked: false, value: false))
 }
 
 pub fn Condition.or(self, other: Condition) -> Condition {
@@ -66,7 +67,7 @@ pub fn Condition.or(self, other: Condition) -> Condition {
   claim result.keeps_to(self, other)
 
   if @diagram.top() is :leaf(false) { return other }
-  Condition { diagram: overwritten(@diagram, other.diagram, marked: true, value: true) }
+  Condition.of(overwritten(@diagram, other.diagram, marked: true, value: true))
 }
 
 // Holds where this condition does and the other doesn't.
@@ -74,7 +75,7 @@ pub fn Condition.unless(self, other: Condition) -> Condition {
   claim every c: Combination { result.at(c) == (@at(c) and not other.at(c)) }
   claim result.keeps_to(self, other)
 
-  Condition { diagram: overwritten(@diagram, other.diagram, marked: true, value: false) }
+  Condition.of(overwritten(@diagram, other.diagram, marked: true, value: false))
 }
 
 // Holds where each of the conditions does, and so always if there are none.
@@ -92,7 +93,7 @@ pub fn Condition.all_of(conditions: [Condition]) -> Condition {
     all.overwrite(part.diagram, marked: false, value: false)
   }
 
-  Condition { diagram: all.diagram() }
+  Condition.of(all.diagram())
 }
 
 // Holds where at least one of the conditions does, and so nowhere if there are none.
@@ -110,7 +111,7 @@ pub fn Condition.any_of(conditions: [Condition]) -> Condition {
     either.overwrite(part.diagram, marked: true, value: true)
   }
 
-  Condition { diagram: either.diagram() }
+  Condition.of(either.diagram())
 }
 
 // Holds where no two of the options are on. A name that's repeated counts once.
@@ -147,7 +148,7 @@ internal fn Condition.restricted(self, chosen: Map<Text, Bool>) -> Condition {
     if result.mentions(option) { @mentions(option) and not chosen.has(option) }
   }
 
-  Condition { diagram: @diagram.restricted(chosen) }
+  Condition.of(@diagram.restricted(chosen))
 }
 
 internal fn Condition.is_possible(self) -> Bool {

@@ -44,6 +44,26 @@ pub fn Diagram.of(source: Nodes<T>, root: Id) -> Diagram<T> {
   copier.diagram(source, root)
 }
 
+// Adds the diagram's tree to a table.
+pub fn Diagram.copy_into(self, edit into: Table<T>) -> Id {
+  claim into.extends(old into) and into.has(result, @tree())
+
+  // A fork comes after its branches, so `made` already has their copies.
+  var made = List<Id>()
+  made.reserve(@nodes.list.size)
+  for id, node in @nodes.list {
+    invariant made.size == id and into.extends(old into)
+    invariant every done, copied in made { into.has(copied, @nodes.trees()[done]) }
+
+    made.push(match node {
+      :leaf(value) => into.leaf(value)
+      :fork(fork) => into.branch(fork.option, made[fork.off], made[fork.on])
+    })
+  }
+
+  made[@root()]
+}
+
 pub fn Diagram.root(self) -> Id { @nodes.list.size - 1 }
 
 // The node for the whole tree.
@@ -74,13 +94,13 @@ pub fn Diagram.options(self) -> Set<Text> {
 }
 
 // Whether the diagram tests only these options. It's much quicker than listing those that it does.
-pub fn Diagram.tests_only(self, allowed: Set<Text>) -> Bool {
+pub fn Diagram.tests_only(self, names: Set<Text>) -> Bool {
   claim result == every option: Text {
-    if @tree().mentions(option) { allowed.has(option) }
+    if @tree().mentions(option) { names.has(option) }
   }
 
   proof mentions_its_forks(self)
-  not @nodes.list.any(node => node is :fork(fork) and not allowed.has(fork.option.value))
+  not @nodes.list.any(node => node is :fork(fork) and not names.has(fork.option.value))
 }
 
 // The tree that the diagram stands for, for claims.

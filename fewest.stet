@@ -42,7 +42,7 @@ fn single_options(edit logic: Logic, needed: Piece, room: Piece) -> List<Text> {
 
   var done = Map<(Id, Id, Size), Answer>()
   sets = enough_sets(edit logic, needed, room, 1, edit done)
-  Condition { diagram: logic.diagram(sets) }.options()
+  Condition.of(logic.diagram(sets)).options()
 }
 
 // Returns sets of options that are enough, including each such set of up to `limit` options.

@@ -31,7 +31,7 @@ pub fn Options.open(self) -> List<Text> { @names.keys().filter(option => not @ch
 
 // Returns these options with more of them chosen.
 pub fn Options.choose(self, on: [Text], off: [Text]) -> Options fails OptionError {
-  claim succeeds == @allows(on, off)
+  claim succeeds == @can_choose(on, off)
   claim if fails error { @is_fault_of_choice(error, on, off) }
   claim if succeeds {
     identical(result.names, @names) and result.keeps_choices_of(self)
@@ -48,7 +48,7 @@ pub fn Options.choose(self, on: [Text], off: [Text]) -> Options fails OptionErro
 }
 
 fn Options.set_all(edit self, options: [Text], is_on: Bool) fails OptionError {
-  claim succeeds == every option in options { (old self).allows_setting(option, is_on) }
+  claim succeeds == every option in options { (old self).can_set(option, is_on) }
   claim if fails :unknown(option) { options.has(option) and not @names.has(option) }
   claim if fails :contradicted(option) {
     options.has(option) and (old @chosen).get(option) == some(not is_on)
@@ -92,12 +92,12 @@ pub spec fn Options.keeps_choices_of(self, earlier: Options) -> Bool {
 }
 
 // Whether these choices name only declared options, and agree with each other and earlier ones.
-pub spec fn Options.allows(self, on: [Text], off: [Text]) -> Bool {
-  (every option in on { @allows_setting(option, true) })
-    and every option in off { @allows_setting(option, false) and not on.has(option) }
+pub spec fn Options.can_choose(self, on: [Text], off: [Text]) -> Bool {
+  (every option in on { @can_set(option, true) })
+    and every option in off { @can_set(option, false) and not on.has(option) }
 }
 
-spec fn Options.allows_setting(self, option: Text, is_on: Bool) -> Bool {
+spec fn Options.can_set(self, option: Text, is_on: Bool) -> Bool {
   @names.has(option) and @chosen.get(option) != some(not is_on)
 }
 

@@ -18,16 +18,6 @@ pub fn Diagram.restricted(self, chosen: Map<Text, Bool>) -> Diagram<T> {
   Diagram.of(smaller.nodes, root)
 }
 
-// Adds the diagram's tree to a table.
-pub fn Diagram.copy_into(self, edit into: Table<T>) -> Id {
-  claim into.extends(old into) and into.has(result, @tree())
-
-  unchosen = Map<Text, Bool>()
-  proof ignores_other_choices(@tree(), unchosen)
-  var done: List<Id?> = List.filled(@nodes.list.size, none)
-  @restrict(@root(), unchosen, edit into, edit done)
-}
-
 // Returns what's left of the tree at `id`. `done` has the answer for each node that was met before.
 fn Diagram.restrict(
   self,

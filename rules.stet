@@ -80,7 +80,7 @@ pub fn Rules.check(self, chosen: Map<Text, Bool>) fails OptionError {
 }
 
 // Whether the option is set this way in every allowed combination.
-pub fn Rules.force(self, option: Text, is_on: Bool) -> Bool {
+pub fn Rules.is_forced(self, option: Text, is_on: Bool) -> Bool {
   claim result == every c: Combination {
     if @allowed.at(c) { (c.get(option) == true) == is_on }
   }

@@ -46,7 +46,7 @@ internal fn Condition.simplest_within(self, allowed: Condition) -> Condition {
 
   var trail = Trail { lists_terms: false }
   made = cover(edit logic, wider, narrower, edit trail)
-  simplest = Condition { diagram: logic.diagram(made) }
+  simplest = Condition.of(logic.diagram(made))
   proof pigeonhole(tested_by(made.tree).keys(), option => option, named.keys())
   proof is_shortest_when_within(simplest, allowed, needed, room, named.size)
   simplest

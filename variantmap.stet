@@ -292,12 +292,12 @@ pub fn VariantMap.lookup(self, key: K) -> Map<V?, Condition> {
 pub fn VariantMap.choose(self, on: [Text] = [], off: [Text] = []) -> VariantMap<K, V>
     fails OptionError {
   claim succeeds
-    == (@options.allows(on, off) and any c: Combination {
+    == (@options.can_choose(on, off) and any c: Combination {
       @allows(c.union(SpecMap.of(@options.choose(on, off).chosen)))
     })
 
   claim if fails error {
-    if @options.allows(on, off) {
+    if @options.can_choose(on, off) {
       error is :forbidden(names)
         and is_conflict(names, @rules.each_restricted(@options.choose(on, off).chosen))
     } else {
@@ -361,9 +361,9 @@ fn each_restricted<K: Key + Copy + Owned, V: Key + Copy + Owned>(
 // combination's ordinary map.
 pub fn VariantMap.to_map(self, on: [Text] = []) -> Map<K, V> fails OptionError {
   claim succeeds
-    == (@options.allows(on, []) and @allows(SpecMap.of(@options.choose(on, []).chosen)))
+    == (@options.can_choose(on, []) and @allows(SpecMap.of(@options.choose(on, []).chosen)))
   claim if fails error {
-    if @options.allows(on, []) {
+    if @options.can_choose(on, []) {
       @rules.names_first_broken(error, SpecMap.of(@options.choose(on, []).chosen))
     } else {
       @options.is_fault_of_choice(error, on, [])
@@ -394,9 +394,9 @@ pub fn VariantMap.to_map(self, on: [Text] = []) -> Map<K, V> fails OptionError {
 // Returns the key's value when the listed options are on, and all other open ones are off.
 pub fn VariantMap.get(self, key: K, on: [Text] = []) -> V? fails OptionError {
   claim succeeds
-    == (@options.allows(on, []) and @allows(SpecMap.of(@options.choose(on, []).chosen)))
+    == (@options.can_choose(on, []) and @allows(SpecMap.of(@options.choose(on, []).chosen)))
   claim if fails error {
-    if @options.allows(on, []) {
+    if @options.can_choose(on, []) {
       @rules.names_first_broken(error, SpecMap.of(@options.choose(on, []).chosen))
     } else {
       @options.is_fault_of_choice(error, on, [])
@@ -453,7 +453,7 @@ pub fn VariantMap.forced_on(self) -> List<Text> {
   claim every option: Text { result.has(option) == @forces(option, true) }
   claim result.all_distinct(option => option)
 
-  @open_options().filter(option => @rules.force(option, true))
+  @open_options().filter(option => @rules.is_forced(option, true))
 }
 
 // Returns the open options that are off in every allowed combination, in the order declared.
@@ -461,7 +461,7 @@ pub fn VariantMap.forced_off(self) -> List<Text> {
   claim every option: Text { result.has(option) == @forces(option, false) }
   claim result.all_distinct(option => option)
 
-  @open_options().filter(option => @rules.force(option, false))
+  @open_options().filter(option => @rules.is_forced(option, false))
 }
 
 fn thawed<V: Copy + Owned>(stored: Frozen<V>?) -> V? {
