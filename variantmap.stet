@@ -4,7 +4,7 @@ pub module
 
 import ./condition
 import ./diagram { Diagram, equal_when_trees_are }
-import ./draft { Draft }
+import ./entries { Entries, thawed }
 import ./lemmas { difference, is_canonical }
 import ./options { Options }
 import ./rules { Rule, Rules, is_conflict }
@@ -19,21 +19,14 @@ pub type OptionError = options.OptionError
 pub type VariantMap<K: Key + Copy + Owned, V: Key + Copy + Owned> {
   internal readonly options: Options,
   internal readonly rules: Rules,
-
-  // A value is Frozen so that edits and smaller maps can share it.
-  drafts: Map<K, Draft<Frozen<V>?>>,
+  entries: Entries<K, V>,
 }
   // A forbidden combination has no entries, so it can't show in `keys` or `==`.
-  claim every key: K, c: Combination { @rules.allowed.at(c) or tree_in(@drafts, key).at(c) is none }
-
-  // A key that's absent from every combination isn't stored.
-  claim every _, draft in @drafts { draft.tree() is not :leaf(none) }
+  claim every key: K, c: Combination { @rules.allowed.at(c) or @entries.tree_of(key).at(c) is none }
 
   // No key depends on an option that has been chosen.
-  claim every _, draft in @drafts {
-    every option: Text {
-      if draft.tree().mentions(option) { not @options.chosen.has(option) }
-    }
+  claim every key: K, option: Text {
+    if @entries.tree_of(key).mentions(option) { not @options.chosen.has(option) }
   }
 
   // What's allowed depends only on the open options.
@@ -58,10 +51,7 @@ VariantMap<K, V> is Equal {
     proof same_rules_when_they_agree(@rules, other.rules)
     @options == other.options
       and @rules.allowed == other.rules.allowed
-      and other.drafts.all((key, _) => @drafts.has(key))
-      and @drafts.all(
-        (key, ours) => other.drafts.get(key) is some(theirs) and ours.has_same_tree(theirs)
-      )
+      and @entries.have_same_trees(other.entries)
   }
 }
 
@@ -71,7 +61,7 @@ pub fn VariantMap.new(option_names: [Text]) -> VariantMap<K, V> {
   claim every option: Text { result.options.names.has(option) == option_names.has(option) }
   claim result.options.chosen.is_empty() and result.rules.list.is_empty()
 
-  VariantMap { options: Options.new(option_names), rules: Rules.new(), drafts: Map() }
+  VariantMap { options: Options.new(option_names), rules: Rules.new(), entries: Entries.new() }
 }
 
 // Forbids the combinations in which the condition doesn't hold.
@@ -105,21 +95,7 @@ pub fn VariantMap.add_rule(edit self, name: Str, when: Condition) fails OptionEr
 
   rule = Rule { name, when: when.restricted(@options.chosen) }
   @rules.add(rule)
-  keep_within(edit @drafts, rule.when)
-}
-
-// Makes every key absent wherever the condition doesn't hold.
-fn keep_within<K: Key + Copy + Owned, V: Key + Copy + Owned>(
-  edit drafts: Map<K, Draft<Frozen<V>?>>,
-  when: Condition,
-) {
-  claim every _, draft in drafts { draft.tree() is not :leaf(none) }
-  claim every key: K {
-    tree_in(drafts, key) == tree_in(old drafts, key).overwritten(when.tree(), false, none)
-  }
-
-  for _, edit draft in drafts { draft.overwrite(when.diagram, marked: false, value: none) }
-  drafts.retain((_, draft) => not draft.is_always(none))
+  @entries.keep_within(rule.when.diagram)
 }
 
 // Gives the key this value wherever the condition holds, in place of any that it had there.
@@ -160,9 +136,7 @@ fn VariantMap.overwrite(edit self, key: K, value: Frozen<V>?, when: Condition) f
   // The condition is read in the light of earlier choices, so that it makes no difference whether
   // an edit comes before a choice or after it.
   mask = @rules.allowed.and(when.restricted(@options.chosen))
-  edit draft = @drafts.get_or_insert_by(key, () => :settled(Diagram<Frozen<V>?>.leaf(none)))
-  draft.overwrite(mask.diagram, marked: true, value: value)
-  if draft.is_always(none) { @drafts.swap_remove(key) }
+  @entries.overwrite(key, value, mask.diagram)
 }
 
 // Gives every key the new value wherever it has the old one and the condition holds. Returns the
@@ -194,51 +168,14 @@ pub fn VariantMap.replace(
 
   // The rules needn't narrow the condition, since no key has a value in a forbidden combination.
   within = when.restricted(@options.chosen)
-  changed = replace_within(edit @drafts, Frozen.of(old_value), Frozen.of(new_value), within)
+  changed = @entries.replace(Frozen.of(old_value), Frozen.of(new_value), within.diagram)
 
   // A key whose tree has changed differs from what it was somewhere.
   prove every key in changed {
     any c: Combination { @allows(c) and @at(key, c) != (old self).at(key, c) }
   } by {
-    c = difference(@tree_of(key), (old self).tree_of(key))
+    c = difference(@entries.tree_of(key), (old self).entries.tree_of(key))
     prove @allows(c) and @at(key, c) != (old self).at(key, c)
-  }
-
-  changed
-}
-
-fn replace_within<K: Key + Copy + Owned, V: Key + Copy + Owned>(
-  edit drafts: Map<K, Draft<Frozen<V>?>>,
-  old_value: Frozen<V>,
-  new_value: Frozen<V>,
-  when: Condition,
-) -> List<K> {
-  proved require old_value != new_value
-  proved require every _, draft in drafts { draft.tree() is not :leaf(none) }
-  claim every _, draft in drafts { draft.tree() is not :leaf(none) }
-  claim every key: K { drafts.has(key) == (old drafts).has(key) }
-  claim every key, draft in drafts {
-    draft.tree() == tree_in(old drafts, key).replaced(some(old_value), some(new_value), when.tree())
-  }
-
-  claim every key: K {
-    result.has(key) == (tree_in(drafts, key) != tree_in(old drafts, key))
-  }
-
-  claim result.all_distinct(key => key)
-
-  var changed = List<K>()
-  for key, edit draft in drafts {
-    invariant changed.all_distinct(listed => listed)
-    invariant every listed in changed { not _rest.has(listed) }
-    invariant every other: K {
-      changed.has(other) == (tree_in(drafts, other) != tree_in(old drafts, other))
-    }
-
-    // The key is present somewhere, and stays present there.
-    spec present = difference(draft.tree(), :leaf(none))
-    if draft.replace(some(old_value), some(new_value), when.diagram) { changed.push(key) }
-    prove draft.tree().at(present) is not none
   }
 
   changed
@@ -268,7 +205,7 @@ pub fn VariantMap.lookup(self, key: K) -> Map<V?, Condition> {
     }
   }
 
-  whole = @drafts.get(key)?.diagram() else Diagram<Frozen<V>?>.leaf(none)
+  whole = @entries.diagram(key)
   var answer = Map<V?, Condition>()
   masks = whole.by_value()
   for value, mask in masks {
@@ -324,37 +261,7 @@ pub fn VariantMap.choose(self, on: [Text] = [], off: [Text] = []) -> VariantMap<
 
   narrowed = @options.choose(on, off)
   rules = @rules.restricted(narrowed.chosen)
-  drafts = each_restricted(@drafts, narrowed.chosen)
-  VariantMap { options: narrowed, rules, drafts }
-}
-
-// Returns what's left of each key when some options are fixed.
-fn each_restricted<K: Key + Copy + Owned, V: Key + Copy + Owned>(
-  drafts: Map<K, Draft<Frozen<V>?>>,
-  chosen: Map<Text, Bool>,
-) -> Map<K, Draft<Frozen<V>?>> {
-  claim every _, draft in result { draft.tree() is not :leaf(none) }
-  claim every key: K {
-    tree_in(result, key) == tree_in(drafts, key).restricted(chosen)
-  }
-
-  claim every key: K, c: Combination {
-    tree_in(result, key).at(c) == tree_in(drafts, key).at(c.union(SpecMap.of(chosen)))
-  }
-
-  var left = Map<K, Draft<Frozen<V>?>>()
-  for key, draft in drafts {
-    invariant every done, _ in left { drafts.has(done) and not _rest.has(done) }
-    invariant every _, kept in left { kept.tree() is not :leaf(none) }
-    invariant every done, original in drafts {
-      _rest.has(done) or tree_in(left, done) == original.tree().restricted(chosen)
-    }
-
-    smaller = draft.diagram().restricted(chosen)
-    if smaller.top() is not :leaf(none) { left[key] = :settled(smaller) }
-  }
-
-  left
+  VariantMap { options: narrowed, rules, entries: @entries.restricted(narrowed.chosen) }
 }
 
 // Fixes every option, with the listed ones on and all other open ones off, and returns that
@@ -378,17 +285,7 @@ pub fn VariantMap.to_map(self, on: [Text] = []) -> Map<K, V> fails OptionError {
 
   chosen = @options.choose(on, []).chosen
   @rules.check(chosen)
-  var plain = Map<K, V>()
-  for key, draft in @drafts {
-    invariant every done, _ in plain { @drafts.has(done) and not _rest.has(done) }
-    invariant every done, original in @drafts {
-      _rest.has(done) or plain.get(done) == thawed(original.tree().at(SpecMap.of(chosen)))
-    }
-
-    if draft.get(chosen) is some(stored) { plain[key] = stored.value }
-  }
-
-  plain
+  @entries.to_map(chosen)
 }
 
 // Returns the key's value when the listed options are on, and all other open ones are off.
@@ -409,7 +306,7 @@ pub fn VariantMap.get(self, key: K, on: [Text] = []) -> V? fails OptionError {
 
   chosen = @options.choose(on, []).chosen
   @rules.check(chosen)
-  thawed((try @drafts.get(key)).get(chosen))
+  @entries.get(key, chosen)
 }
 
 // Returns each key that's present in at least one combination, in no particular order.
@@ -420,9 +317,7 @@ pub fn VariantMap.keys(self) -> List<K> {
 
   claim result.all_distinct(key => key)
 
-  // A stored tree isn't the empty one, so it differs from that somewhere.
-  prove every key, draft in @drafts { @at(key, difference(draft.tree(), :leaf(none))) is not none }
-  @drafts.keys()
+  @entries.keys()
 }
 
 // Returns the options that haven't been chosen yet, in the order that they were declared.
@@ -464,14 +359,12 @@ pub fn VariantMap.forced_off(self) -> List<Text> {
   @open_options().filter(option => @rules.is_forced(option, false))
 }
 
-fn thawed<V: Copy + Owned>(stored: Frozen<V>?) -> V? {
-  if stored is some(frozen) { some(frozen.value) } else { none }
-}
-
 // The claims above are written in terms of these definitions, which are never compiled.
 
 // The map's meaning: a key's value in a combination.
-pub spec fn VariantMap.at(self, key: K, c: Combination) -> V? { thawed(@tree_of(key).at(c)) }
+pub spec fn VariantMap.at(self, key: K, c: Combination) -> V? {
+  thawed(@entries.tree_of(key).at(c))
+}
 
 // Whether a combination, with the map's choices in it, meets all of the map's rules.
 pub spec fn VariantMap.allows(self, c: Combination) -> Bool { @rules.allowed.at(c) }
@@ -481,15 +374,6 @@ pub spec fn VariantMap.forces(self, option: Text, is_on: Bool) -> Bool {
   @options.names.has(option) and not @options.chosen.has(option) and every c: Combination {
     if @allows(c) { (c.get(option) == true) == is_on }
   }
-}
-
-spec fn VariantMap.tree_of(self, key: K) -> Tree<Frozen<V>?> { tree_in(@drafts, key) }
-
-spec fn tree_in<K: Key + Copy + Owned, V: Key + Copy + Owned>(
-  drafts: Map<K, Draft<Frozen<V>?>>,
-  key: K,
-) -> Tree<Frozen<V>?> {
-  if drafts.get(key) is some(draft) { draft.tree() } else { :leaf(none) }
 }
 
 // The combination with each option that this map has fixed set as it was chosen.
@@ -556,11 +440,11 @@ proof fn same_trees_when_they_agree<K: Key + Copy + Owned, V: Key + Copy + Owned
   b: VariantMap<K, V>,
 ) {
   spec agree = every key: K, c: Combination { a.at(key, c) == b.at(key, c) }
-  claim agree == every key: K { a.tree_of(key) == b.tree_of(key) }
+  claim agree == every key: K { a.entries.tree_of(key) == b.entries.tree_of(key) }
 
   if agree {
-    prove every key: K { a.tree_of(key) == b.tree_of(key) } by {
-      is_canonical(a.tree_of(key), b.tree_of(key))
+    prove every key: K { a.entries.tree_of(key) == b.entries.tree_of(key) } by {
+      is_canonical(a.entries.tree_of(key), b.entries.tree_of(key))
     }
   }
 }

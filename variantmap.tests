@@ -229,8 +229,10 @@ test "an unknown option that makes no difference to a condition is accepted" {
 
 // The tests in test/ can't see how a key is stored, so they ask these.
 
-pub fn is_left_open(map: VariantMap<Int, Int>, key: Int) -> Bool { map.drafts[key] is :open(_) }
+pub fn is_left_open(map: VariantMap<Int, Int>, key: Int) -> Bool {
+  map.entries.drafts[key] is :open(_)
+}
 
 pub fn branch_count(map: VariantMap<Int, Int>, key: Int) -> Int {
-  map.drafts.get(key)?.diagram().nodes.list.size else 0
+  map.entries.drafts.get(key)?.diagram().nodes.list.size else 0
 }
