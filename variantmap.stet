@@ -1,6 +1,10 @@
 // One map that stands for every combination of a set of options that its rules allow.
+//
+// This file has the calls that users make. meaning.stet defines the terms in their claims.
 
 pub module
+
+part meaning, proofs/variantmap
 
 import ./condition
 import ./diagram { Diagram, equal_when_trees_are }
@@ -169,15 +173,7 @@ pub fn VariantMap.replace(
   // The rules needn't narrow the condition, since no key has a value in a forbidden combination.
   within = when.restricted(@options.chosen)
   changed = @entries.replace(Frozen.of(old_value), Frozen.of(new_value), within.diagram)
-
-  // A key whose tree has changed differs from what it was somewhere.
-  prove every key in changed {
-    any c: Combination { @allows(c) and @at(key, c) != (old self).at(key, c) }
-  } by {
-    c = difference(@entries.tree_of(key), (old self).entries.tree_of(key))
-    prove @allows(c) and @at(key, c) != (old self).at(key, c)
-  }
-
+  proof changed_keys_differ(old self, self)
   changed
 }
 
@@ -357,102 +353,4 @@ pub fn VariantMap.forced_off(self) -> List<Text> {
   claim result.all_distinct(option => option)
 
   @open_options().filter(option => @rules.is_forced(option, false))
-}
-
-// The claims above are written in terms of these definitions, which are never compiled.
-
-// The map's meaning: a key's value in a combination.
-pub spec fn VariantMap.at(self, key: K, c: Combination) -> V? {
-  thawed(@entries.tree_of(key).at(c))
-}
-
-// Whether a combination, with the map's choices in it, meets all of the map's rules.
-pub spec fn VariantMap.allows(self, c: Combination) -> Bool { @rules.allowed.at(c) }
-
-// Whether the option is open, but is set this way in every allowed combination.
-pub spec fn VariantMap.forces(self, option: Text, is_on: Bool) -> Bool {
-  @options.names.has(option) and not @options.chosen.has(option) and every c: Combination {
-    if @allows(c) { (c.get(option) == true) == is_on }
-  }
-}
-
-// The combination with each option that this map has fixed set as it was chosen.
-pub spec fn VariantMap.with_choices(self, c: Combination) -> Combination {
-  c.union(SpecMap.of(@options.chosen))
-}
-
-// Whether this map is `before`, except that `key` has `value` in each allowed combination where the
-// condition holds.
-pub spec fn VariantMap.is_edit_of(
-  self,
-  before: VariantMap<K, V>,
-  key: K,
-  value: V?,
-  when: Condition,
-) -> Bool {
-  identical(@options, before.options)
-    and identical(@rules, before.rules)
-    and every other: K, c: Combination {
-      @at(other, c)
-        == if other == key and @allows(c) and when.at(@with_choices(c)) {
-          value
-        } else {
-          before.at(other, c)
-        }
-    }
-}
-
-// Whether this map is `before`, except that the old value has become the new one wherever the
-// condition holds.
-pub spec fn VariantMap.is_replacement_in(
-  self,
-  before: VariantMap<K, V>,
-  old_value: V,
-  new_value: V,
-  when: Condition,
-) -> Bool {
-  identical(@options, before.options)
-    and identical(@rules, before.rules)
-    and every key: K, c: Combination {
-      @at(key, c)
-        == if before.at(key, c) == some(old_value) and when.at(@with_choices(c)) {
-          some(new_value)
-        } else {
-          before.at(key, c)
-        }
-    }
-}
-
-// Whether this map is `before`, except that it only allows the combinations that meet the
-// condition.
-pub spec fn VariantMap.is_narrowing_of(self, before: VariantMap<K, V>, when: Condition) -> Bool {
-  identical(@options, before.options)
-    and (every c: Combination {
-      @allows(c) == (before.allows(c) and when.at(@with_choices(c)))
-    })
-    and every key: K, c: Combination {
-      @at(key, c) == if @allows(c) { before.at(key, c) } else { none }
-    }
-}
-
-proof fn same_trees_when_they_agree<K: Key + Copy + Owned, V: Key + Copy + Owned>(
-  a: VariantMap<K, V>,
-  b: VariantMap<K, V>,
-) {
-  spec agree = every key: K, c: Combination { a.at(key, c) == b.at(key, c) }
-  claim agree == every key: K { a.entries.tree_of(key) == b.entries.tree_of(key) }
-
-  if agree {
-    prove every key: K { a.entries.tree_of(key) == b.entries.tree_of(key) } by {
-      is_canonical(a.entries.tree_of(key), b.entries.tree_of(key))
-    }
-  }
-}
-
-proof fn same_rules_when_they_agree(a: Rules, b: Rules) {
-  spec agree = every c: Combination { a.allowed.at(c) == b.allowed.at(c) }
-  claim agree == (a.allowed == b.allowed)
-
-  equal_when_trees_are(a.allowed.diagram, b.allowed.diagram)
-  if agree { is_canonical(a.allowed.tree(), b.allowed.tree()) }
 }
