@@ -23,6 +23,26 @@ pub spec fn VariantMap.with_choices(self, c: Combination) -> Combination {
   c.union(SpecMap.of(@options.chosen))
 }
 
+// The combination that has the map's choices and these options on, and all other options off.
+spec fn VariantMap.combination(self, on: [Text]) -> Combination fails OptionError {
+  SpecMap.of(@options.choose(on, []).chosen)
+}
+
+// Whether `to_map` and `get` answer for this list of options.
+spec fn VariantMap.accepts(self, on: [Text]) -> Bool fails OptionError {
+  @options.can_choose(on, []) and @allows(@combination(on))
+}
+
+// Whether the error names an option that's at fault in the list, or else the first broken rule.
+spec fn VariantMap.is_fault_of_combination(self, error: OptionError, on: [Text]) -> Bool
+    fails OptionError {
+  if @options.can_choose(on, []) {
+    @rules.names_first_broken(error, @combination(on))
+  } else {
+    @options.is_fault_of_choice(error, on, [])
+  }
+}
+
 // Whether this map is `before`, except that `key` has `value` in each allowed combination where the
 // condition holds.
 pub spec fn VariantMap.is_edit_of(

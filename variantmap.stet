@@ -263,46 +263,29 @@ pub fn VariantMap.choose(self, on: [Text] = [], off: [Text] = []) -> VariantMap<
 // Fixes every option, with the listed ones on and all other open ones off, and returns that
 // combination's ordinary map.
 pub fn VariantMap.to_map(self, on: [Text] = []) -> Map<K, V> fails OptionError {
-  claim succeeds
-    == (@options.can_choose(on, []) and @allows(SpecMap.of(@options.choose(on, []).chosen)))
-  claim if fails error {
-    if @options.can_choose(on, []) {
-      @rules.names_first_broken(error, SpecMap.of(@options.choose(on, []).chosen))
-    } else {
-      @options.is_fault_of_choice(error, on, [])
-    }
-  }
-
+  claim succeeds == @accepts(on)
+  claim if fails error { @is_fault_of_combination(error, on) }
   claim if succeeds {
-    every key: K {
-      result.get(key) == @at(key, SpecMap.of(@options.choose(on, []).chosen))
-    }
+    every key: K { result.get(key) == @at(key, @combination(on)) }
   }
 
-  chosen = @options.choose(on, []).chosen
-  @rules.check(chosen)
-  @entries.to_map(chosen)
+  @entries.to_map(@checked_settings(on))
 }
 
 // Returns the key's value when the listed options are on, and all other open ones are off.
 pub fn VariantMap.get(self, key: K, on: [Text] = []) -> V? fails OptionError {
-  claim succeeds
-    == (@options.can_choose(on, []) and @allows(SpecMap.of(@options.choose(on, []).chosen)))
-  claim if fails error {
-    if @options.can_choose(on, []) {
-      @rules.names_first_broken(error, SpecMap.of(@options.choose(on, []).chosen))
-    } else {
-      @options.is_fault_of_choice(error, on, [])
-    }
-  }
+  claim succeeds == @accepts(on)
+  claim if fails error { @is_fault_of_combination(error, on) }
+  claim if succeeds { result == @at(key, @combination(on)) }
 
-  claim if succeeds {
-    result == @at(key, SpecMap.of(@options.choose(on, []).chosen))
-  }
+  @entries.get(key, @checked_settings(on))
+}
 
+// Returns the map's choices with these options on too, if that's an allowed combination.
+fn VariantMap.checked_settings(self, on: [Text]) -> Map<Text, Bool> fails OptionError {
   chosen = @options.choose(on, []).chosen
   @rules.check(chosen)
-  @entries.get(key, chosen)
+  chosen
 }
 
 // Returns each key that's present in at least one combination, in no particular order.
