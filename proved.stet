@@ -184,6 +184,17 @@ fn replaced(take map: Parts, from: Int, to: Int, when: Condition) -> Parts {
   map
 }
 
+// A smaller map's choices include those of the map that it came from, so a condition reads the same
+// if the earlier ones are applied again.
+proof fn earlier_choices_change_nothing(when: Condition, map: Parts, smaller: Parts) {
+  require smaller.options.keeps_choices_of(map.options)
+  claim every c: Combination {
+    when.at(smaller.with_choices(c)) == when.at(map.with_choices(smaller.with_choices(c)))
+  } by {
+    ignores_repeats(when.tree(), c, map.options.chosen, smaller.options.chosen)
+  }
+}
+
 // Makes the same choice and the same edit in both orders, and compares the maps.
 pub fn choosing_and_editing_commute(
   map: Parts,
@@ -198,13 +209,7 @@ pub fn choosing_and_editing_commute(
   chosen_first = edited(map.choose(on, off), key, value, when)
   edited_first = edited(map, key, value, when).choose(on, off)
 
-  // Applying the map's earlier choices changes nothing, since the later ones include them.
-  prove every c: Combination {
-    when.at(chosen_first.with_choices(c)) == when.at(map.with_choices(chosen_first.with_choices(c)))
-  } by {
-    ignores_repeats(when.tree(), c, map.options.chosen, chosen_first.options.chosen)
-  }
-
+  proof earlier_choices_change_nothing(when, map, chosen_first)
   prove identical(chosen_first.options, edited_first.options)
   prove every c: Combination { chosen_first.allows(c) == edited_first.allows(c) }
   prove every other: Text, c: Combination { chosen_first.at(other, c) == edited_first.at(other, c) }
@@ -238,12 +243,7 @@ pub fn adding_a_rule_and_choosing_commute(
 
   ruled_first = ruled(map, names[0], rule).choose(on, off)
   chosen_first = ruled(map.choose(on, off), names[1], rule)
-  prove every c: Combination {
-    rule.at(chosen_first.with_choices(c)) == rule.at(map.with_choices(chosen_first.with_choices(c)))
-  } by {
-    ignores_repeats(rule.tree(), c, map.options.chosen, chosen_first.options.chosen)
-  }
-
+  proof earlier_choices_change_nothing(rule, map, chosen_first)
   prove identical(ruled_first.options, chosen_first.options)
   prove every c: Combination { ruled_first.allows(c) == chosen_first.allows(c) }
   prove every other: Text, c: Combination { ruled_first.at(other, c) == chosen_first.at(other, c) }
@@ -270,12 +270,7 @@ pub fn choosing_and_replacing_commute(
 
   chosen_first = replaced(map.choose(on, off), from, to, when)
   replaced_first = replaced(map, from, to, when).choose(on, off)
-  prove every c: Combination {
-    when.at(chosen_first.with_choices(c)) == when.at(map.with_choices(chosen_first.with_choices(c)))
-  } by {
-    ignores_repeats(when.tree(), c, map.options.chosen, chosen_first.options.chosen)
-  }
-
+  proof earlier_choices_change_nothing(when, map, chosen_first)
   prove identical(chosen_first.options, replaced_first.options)
   prove every c: Combination { chosen_first.allows(c) == replaced_first.allows(c) }
   prove every key: Text, c: Combination { chosen_first.at(key, c) == replaced_first.at(key, c) }
