@@ -206,7 +206,7 @@ The map's other calls:
 - `allowed` holds just where all the map's rules are met.
 - `keys` lists just the keys that are present somewhere, and `open_options` just the options that haven't been chosen. `forced_on` and `forced_off` list just the open options that every combination sets that way. None of them lists anything twice.
 - Maps are `==` just when they have the same options, the same choices, the same combinations and the same entries in each.
-- A call is refused just when the table of errors says, with one gap: two rules never share a name, but it's only tested that a free name is never refused as taken.
+- A call is refused just when the table of errors says. So two rules never share a name, and a free name is never refused as taken.
 - An error names what's at fault: an option, the new rule's name, the first rule that's broken, or rules that leave no combination and have none to spare. A refused edit or rule changes nothing.
 
 Conditions, with any number of options:
@@ -220,7 +220,6 @@ No key or condition stores the same branch twice. Every call in the tables ends,
 The laws are in proved.stet, and the rest are claims on the functions. They speak of the plain trees in tree.stet, which the code that shares branches is proved to agree with. A map's proofs are checked for Text keys and Int values, and for the other types that the demo and the scripts give each call.
 
 ## What's only tested
-- That `add_rule` only gives `:name_taken` for a name that one of the map's rules has.
 - That `terms` has nothing to spare: no term, and no option in a term, could be left out.
 - That a lookup's terms have nothing to spare in the allowed combinations, which single option wins a tie, and that equal maps with rules give equal answers.
 - That after a replacement with no condition, a lookup's conditions are worded as they were, for a key that didn't have both values. Which allowed combinations they pick out is proved.

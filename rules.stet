@@ -14,11 +14,15 @@ pub type Rules { pub readonly list: List<Rule>, pub readonly allowed: Condition 
 
 pub fn Rules.new() -> Rules { Rules { list: [], allowed: Condition.always() } }
 
-pub fn Rules.has(self, name: Str) -> Bool { @list.any(rule => rule.name == name) }
+pub fn Rules.has(self, name: Str) -> Bool {
+  claim result == is_taken(name, @list)
+
+  @list.any(rule => rule.name == name)
+}
 
 // Adds a rule, unless that would leave no combination.
 pub fn Rules.add(edit self, rule: Rule) fails OptionError {
-  proved require not @has(rule.name)
+  proved require not is_taken(rule.name, @list)
   claim succeeds == any c: Combination { (old @allowed).at(c) and rule.when.at(c) }
   claim if fails error {
     error is :forbidden(names) and is_conflict(names, @list + [rule])
@@ -128,6 +132,10 @@ fn narrowed(when: Condition, rules: [Rule]) -> Condition {
   claim every c: Combination { result.at(c) == (when.at(c) and meets_all(c, rules)) }
 
   Condition.all_of([when] + rules.map(rule => rule.when))
+}
+
+pub spec fn is_taken(name: Str, rules: [Rule]) -> Bool {
+  any rule in rules { rule.name == name }
 }
 
 pub spec fn meets_all(c: Combination, rules: [Rule]) -> Bool {

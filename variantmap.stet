@@ -11,7 +11,7 @@ import ./diagram { Diagram, equal_when_trees_are }
 import ./entries { Entries, thawed }
 import ./lemmas { difference, is_canonical }
 import ./options { Options }
-import ./rules { Rule, Rules, is_conflict }
+import ./rules { Rule, Rules, is_conflict, is_taken }
 import ./tree { Combination, Tree }
 
 pub type Condition = condition.Condition
@@ -70,13 +70,14 @@ pub fn VariantMap.new(option_names: [Text]) -> VariantMap<K, V> {
 
 // Forbids the combinations in which the condition doesn't hold.
 pub fn VariantMap.add_rule(edit self, name: Str, when: Condition) fails OptionError {
+  spec is_free = not is_taken(name, old @rules.list)
   spec leaves_some = any c: Combination {
     (old self).allows(c) and when.at((old self).with_choices(c))
   }
 
-  claim succeeds == (not (old @rules).has(name) and (old @options).knows(when) and leaves_some)
+  claim succeeds == (is_free and (old @options).knows(when) and leaves_some)
   claim if fails error {
-    if @rules.has(name) {
+    if not is_free {
       error is :name_taken(taken) and taken == name
     } else if not @options.knows(when) {
       @options.is_fault_of_edit(error, when)
@@ -87,6 +88,11 @@ pub fn VariantMap.add_rule(edit self, name: Str, when: Condition) fails OptionEr
           @rules.list + [Rule { name, when: when.restricted(@options.chosen) }],
         )
     }
+  }
+
+  // A name is only refused as taken if one of the map's rules has it.
+  claim if fails :name_taken(_) {
+    any rule in old @rules.list { rule.name == name }
   }
 
   claim if succeeds { @is_narrowing_of(old self, when) } else { identical(self, old self) }
