@@ -1,7 +1,8 @@
 # variantmap
-One map that stands for every combination of a set of options. You insert and remove entries under conditions, and a lookup returns a key's different values with the condition for each. A product with twenty optional features has a million parts lists, and this keeps them all without listing them. Rules say which of them can be built.
+This package gives you one map that stands for every combination of a set of options. A product with twenty optional features has a million parts lists, most of them nearly alike, and a `VariantMap` keeps them all without listing them. You insert and remove entries under conditions, and a lookup returns a key's different values with the condition for each. Rules can say which combinations may be built.
 
-Add the package to your project with `stet add PATH/TO/THIS/FOLDER local/variantmap`.
+## Getting started
+Add the package to your project with `stet add PATH/TO/THIS/FOLDER local/variantmap`. Then make a map with the names of your options, and edit it under conditions. Where two edits overlap, the later one wins. You can ask about every combination at once with `lookup`, fix some options with `choose`, or get one combination's ordinary Map with `to_map`.
 
 ```stet
 import local/variantmap { Condition, VariantMap }
@@ -29,6 +30,8 @@ fn main() {
 demo/main.stet is a longer example.
 
 ## The map
+A *combination* sets each option on or off. Every combination is allowed until you choose options or add [rules](#rules).
+
 | Call | What it does |
 |-|-|
 | `VariantMap<K, V>.new(options)` | Makes an empty map over these options, each of which can be on or off. |
@@ -57,35 +60,21 @@ Two maps are `==` if they have the same options, the same choices, the same allo
 
 Keys and values can be of any owned type that can be copied and be a Map's key. That leaves out Maps, Sets and floats, so keep a price as a Decimal.
 
-## Replacing a value
-`replace` changes a value wherever it's used, or only under a condition if you give one. It returns the keys that changed in some allowed combination, each once and in no particular order.
+## Conditions
+A condition says which combinations an edit, a rule or an answer is about.
 
-```stet
-import local/variantmap { Condition, VariantMap }
+| Call | What it does |
+|-|-|
+| `Condition.on(option)`, `Condition.off(option)` | Tests one option. |
+| `Condition.always()`, `Condition.impossible()` | Holds everywhere, or nowhere. |
+| `a.and(b)`, `a.or(b)`, `a.unless(b)`, `a.negated()` | Combines conditions. |
+| `Condition.all_of(list)`, `Condition.any_of(list)` | Combines any number of them. |
+| `Condition.exactly_one_of(options)`, `Condition.at_most_one_of(options)` | Limits how many of these options are on. A name that's repeated counts once. |
+| `holds(on)` | Says whether it holds when just those options are on. It can't tell that a name is misspelled or contradicts a choice, so use the map's `get` for outside input. |
+| `options()` | Lists the options that make a difference to it. |
+| `terms()` | Lists the ways to meet it, each as a `Term { on, off }`. They may overlap, but have nothing to spare. It prints as these, too. |
 
-fn main() {
-  var bolts = VariantMap<Text, Text>.new(["sport", "towbar"])
-  bolts.insert("wheel", "B1")
-  bolts.insert("wheel", "B2", when: Condition.on("sport"))
-  bolts.insert("hitch", "B1", when: Condition.on("towbar"))
-  bolts.insert("seat", "B3")
-
-  // Prints "reissue hitch", and "reissue wheel".
-  for key in bolts.replace("B1", "B9").sorted() { Console.print("reissue {key}") }
-
-  // Prints "B2 if sport", and "B9 if not sport".
-  for value, when in bolts.lookup("wheel") { Console.print("{value else "absent"} if {when}") }
-
-  // A sport wheel has no B9, so this only prints "reissue hitch".
-  for key in bolts.replace("B9", "B2", when: Condition.on("sport")) {
-    Console.print("reissue {key}")
-  }
-}
-```
-
-The condition is read as an insert's is, and one that depends on an unknown option is refused even if there's nothing to replace. Replacing a value by itself, or one that no key has there, lists no keys. Copies of the map, and maps made by `choose`, aren't affected.
-
-After a replacement with no condition, a lookup reads as it did, with the new value in the old one's place. **But if a key had both values, their two entries become one,** since a lookup gives each value once. Replacing it back won't part them again.
+Conditions are `==` if they mean the same, however they were built.
 
 ## Rules
 A combination is *allowed* if it agrees with the map's choices and meets all its rules. A map stands for those combinations alone, and always has at least one. You can add a rule at any time, and an edit that no allowed combination meets changes nothing.
@@ -119,89 +108,68 @@ A lookup gives just the values that occur in allowed combinations, and in each o
 
 That lets an answer leave out what the rules already say. Each condition names as few options as any that picks out the same allowed combinations, even if no edit named them, and has no term or option in a term to spare there. If one option would do, one that's on beats one that's off, and then the first by name wins. Equal maps give equal answers.
 
-## Conditions
-| Call | What it does |
-|-|-|
-| `Condition.on(option)`, `Condition.off(option)` | Tests one option. |
-| `Condition.always()`, `Condition.impossible()` | Holds everywhere, or nowhere. |
-| `a.and(b)`, `a.or(b)`, `a.unless(b)`, `a.negated()` | Combines conditions. |
-| `Condition.all_of(list)`, `Condition.any_of(list)` | Combines any number of them. |
-| `Condition.exactly_one_of(options)`, `Condition.at_most_one_of(options)` | Limits how many of these options are on. A name that's repeated counts once. |
-| `holds(on)` | Says whether it holds when just those options are on. It can't tell that a name is misspelled or contradicts a choice, so use the map's `get` for outside input. |
-| `options()` | Lists the options that make a difference to it. |
-| `terms()` | Lists the ways to meet it, each as a `Term { on, off }`. They may overlap, but have nothing to spare. It prints as these, too. |
+## Replacing a value
+`replace` changes a value wherever it's used, or only under a condition if you give one. It returns the keys that changed in some allowed combination, each once and in no particular order.
 
-Conditions are `==` if they mean the same, however they were built.
+```stet
+import local/variantmap { Condition, VariantMap }
 
-## Size and speed
-Each key keeps a decision tree that tests options in the order of their names, and only where they make a difference. Branches that are alike are stored once, and so is each inserted value, which smaller maps share. Conditions are kept in the same way. So the cost of a call follows the number of different branches, and not the number of combinations. Without rules, a key that gets one insert or removal under each of twenty single options has at most 231, whatever the options are called and whatever order those come in. **Replacements can make a key larger:** an insert, eighteen replacements and a removal, each under a single option, can make 1,555.
+fn main() {
+  var bolts = VariantMap<Text, Text>.new(["sport", "towbar"])
+  bolts.insert("wheel", "B1")
+  bolts.insert("wheel", "B2", when: Condition.on("sport"))
+  bolts.insert("hitch", "B1", when: Condition.on("towbar"))
+  bolts.insert("seat", "B3")
 
-We measured these with twenty options and no rules. An edit's time includes building its condition, and the memory is the whole program's peak.
+  // Prints "reissue hitch", and "reissue wheel".
+  for key in bolts.replace("B1", "B9").sorted() { Console.print("reissue {key}") }
 
-| Keys | What each one gets | An edit | A lookup | Memory |
-|-|-|-|-|-|
-| 20,000 | Five edits, each under one option | 0.5 µs | 2 µs | 15 MB |
-| 20,000 | Five edits, each under three options | 3 µs | 16 µs | 41 MB |
-| 2,000 | Twenty colours, from o01 up to o20 | 12 µs | 75 µs | 14 MB |
-| 2,000 | The same, from o20 down to o01 | 0.5 µs | 17 µs | 5 MB |
-| 200 | Twenty values, each under three options | 30 µs | 0.8 ms | 25 MB |
-| 1 | A value for each combination of 14 options | 12 µs | 30 ms | 28 MB |
-| 1 | A value for each combination of all twenty | 30 µs | 5 s | 2.1 GB |
+  // Prints "B2 if sport", and "B9 if not sport".
+  for value, when in bolts.lookup("wheel") { Console.print("{value else "absent"} if {when}") }
 
-`replace` reads every branch of every key, and edits only the keys that change. With four edits in each of 20,000 keys, it took 2 ms to find nothing and 20 ms to change them all. It took about as long, or less, for 2,000 such keys with exactly one option on in each of four groups, and 0.1 s for the last row's key.
+  // A sport wheel has no B9, so this only prints "reissue hitch".
+  for key in bolts.replace("B9", "B2", when: Condition.on("sport")) {
+    Console.print("reissue {key}")
+  }
+}
+```
 
-**A key's memory follows what it holds now,** and so does the time of later calls, with or without rules. As soon as a value is left in none of a key's allowed combinations, the key lets go of it, which frees it unless another key or map shares it.
+The condition is read as an insert's is, and one that depends on an unknown option is refused even if there's nothing to replace. Replacing a value by itself, or one that no key has there, lists no keys. Copies of the map, and maps made by `choose`, aren't affected.
 
-To keep edits quick, a key of over 40 branches may hold back old branches, but **always fewer than half as many as it has now.** It then keeps an index too, and we measured 200 to 260 bytes for each branch that it has now, against about 35 without, apart from the values. And like an ordinary Map, the map keeps a removed key's place for a later key. `choose()` with no options returns a map that holds nothing back.
+After a replacement with no condition, a lookup reads as it did, with the new value in the old one's place. **But if a key had both values, their two entries become one,** since a lookup gives each value once. Replacing it back won't part them again.
 
-**Some keys are still large.** Nothing limits them, so many such keys, or one with more options, can use up your memory.
-- A key with a different value in every combination has nothing to share, and doubles with each option. One whose values follow no pattern shares little.
-- A key can double with each pair of options that act together, if the pairs interleave in the order of names. Ten inserts under "o01 and o11", "o02 and o12" and so on make about 2,000 branches, and a lookup then takes a millisecond.
+## What's quick, and what can be slow or large
+Each key keeps a decision tree that tests options in the order of their names, and only where they make a difference. Branches that are alike are stored once, so the cost of a call follows the number of different branches, and not the number of combinations. With twenty options, an edit or a lookup usually takes well under a millisecond, and rules add to that. [MEASUREMENTS.md](MEASUREMENTS.md) has the figures for everything in this section.
 
-**With hundreds of options, a lookup can take far more memory than its key,** even with no rules. One insert under each of 500 options, in order of name, took about 4 s and 40 MB in all, and the key's lookup then took 3 s and 1.2 GB. With 250 options that lookup took 160 MB, so it grows about eightfold when the options double.
+Without rules, a key that gets one insert or removal under each of twenty single options has at most 231 branches. A key's memory follows what it holds now, and it lets go of a value as soon as no allowed combination has it. A large key may hold back an index and some old branches, but always fewer than half as many as it has now. The map also keeps a removed key's place for a later key. `choose()` with no options returns a map that holds nothing back.
 
-**Join many conditions with `all_of` or `any_of`.** Each `and` or `or` copies its condition, so joining 3,000 exact combinations one at a time takes 0.6 seconds, where `any_of` takes 14 ms.
-
-**`terms` and printing are only meant to be quick up to about twenty options.** There a short formula prints quickly, but a condition can have half a million terms, which take up to a few seconds and 500 MB to list. With more options even a short formula can be slow: one over sixty took 14 seconds and about 3 GB for twenty terms. `holds` and `options` don't have this cost.
-
-### What rules cost
-A map with no rules pays nothing that we could measure, and rules are only meant to be quick up to about twenty options. Each key also stores where it's forbidden, so even a simple one can be as large as `allowed()`, and `add_rule` edits every key. A lookup searches for each value's fewest options.
-
-| The rules | Keys | What each one gets | All its edits | A lookup | Memory |
-|-|-|-|-|-|-|
-| One option needs another | 2,000 | Five edits, each under three options | 16 µs | 0.2 ms | 12 MB |
-| Exactly one of twenty | 200 | Twenty colours | 70 µs | 0.4 ms | 7 MB |
-| Exactly one in each of four groups | 2,000 | Four edits, under five options in all | 20 µs | 0.1 ms | 39 MB |
-| The same, with the groups' names interleaved | 2,000 | The same | 80 µs | 1 ms | 83 MB |
-| Exactly one in each of ten interleaved pairs | 200 | The same | 1 ms | 5 ms | 106 MB |
-| A list of 500 random combinations | 20 | The same | 0.7 ms | 18 ms | 19 MB |
-| The same | 1 | Five edits, each under three options | 0.8 ms | 7 s | 680 MB |
-
-Adding one more rule to those maps took from 7 to 230 µs a key. A group is cheapest if its names sort together, as `paint_red` and `paint_blue` do.
-
-**A refusal takes little more memory than adding the rules did.** It keeps one more condition each time that the number of rules doubles. With 3,000 rules that each withdraw one build, the program took 6 MB, and 8 to 11 MB with a refusal, which took 0.03 to 0.3 s. With 10,000 it took 19 MB, and 26 MB with a refusal. The exception is where an early rule is all that keeps the later ones simple, since the refusal has to try them without it. With twenty options that took up to 15 MB more. With forty it took 530 MB and 7 s, where one rule turned the first twenty off, each of the rest needed one of those, and the refused rule asked for any of the rest.
-
-**A lookup can take minutes under rules that follow no pattern,** such as a list of builds. `get`, `to_map`, `keys` and `replace` don't search, and stay quick.
-- It's slow if an answer needs about ten options or more, as in the table's last row. The search then has to rule out most of the smaller sets of options one by one.
-- It's also slow if the key has many values, even with shorter answers, since each has a search of its own. With one rule that lists random builds over twenty options, and a different value in each, a lookup took 3 s for 250 builds, 12 s for 500, and 45 to 60 s for 1,000. On another machine the last two took 28 s and two minutes.
+Nothing limits the time or the memory that a call takes, so watch for these cases.
+- **Some keys are large, and can use up your memory.** A key with a different value in every combination doubles with each option, and one whose values follow no pattern shares little. A key can also double with each pair of options that act together, if the pairs interleave in the order of names. So name the options of a group to sort together, as `paint_red` and `paint_blue` do.
+- **Replacements can make a key larger** than inserts and removals would. `replace` also reads every branch of every key.
+- **With hundreds of options, a lookup can take far more memory than its key,** even with no rules.
+- **Joining many conditions one at a time is slow,** since each `and` or `or` copies its condition. Use `all_of` or `any_of`.
+- **`terms` and printing are only meant to be quick up to about twenty options.** Even there, a condition can have half a million terms. With more options, a short formula can take many seconds and gigabytes. `holds` and `options` don't have this cost.
+- **Rules are only meant to be quick up to about twenty options too.** Each key stores where it's forbidden, so even a simple one can be as large as `allowed()`, and `add_rule` edits every key.
+- **A lookup can take minutes under rules that follow no pattern,** such as a list of builds. That happens if an answer needs about ten options or more, or if the key has many values. `get`, `to_map`, `keys` and `replace` stay quick.
+- **A refusal can take much more memory if an early rule is all that keeps the later ones simple,** since it has to try them without that rule. Otherwise it takes little more than adding the rules did.
 
 ## What's proved
 In these rules about a map, a combination means an allowed one. An edit is an insert, a removal or a replacement.
 
-Changing a map:
+These are proved about changing a map:
 - An insert or a removal changes its key in just the combinations that meet its condition, and changes no other key.
 - A replacement turns the old value into the new one in the combinations that meet its condition, and changes nothing else. So no combination gains or loses a key, and once a value has been replaced everywhere by another, no lookup gives it.
 - A replacement lists just the keys that changed in some combination, each once.
 - Adding a rule forbids just the combinations that break it. Neither that nor `choose` changes a value in the combinations that are left, and at least one is always left.
 - A choice and an edit, a rule and an edit, a rule and a choice, or two rules give equal maps in either order, if neither is refused.
 
-Looking up a key:
+These are proved about looking up a key:
 - In each combination, exactly one of a lookup's conditions holds: the one for the key's value there, or for its absence. Each value that's listed does occur.
 - If `get` accepts a list of options, then asking each condition whether it `holds` for them picks out the value that `get` gives, and no other.
 - Each condition names as few options as any that picks out the same combinations, and never depends on a chosen option.
 - If the rules forbid nothing, a condition and its terms only name options that make a difference: in some combination, switching that option alone changes the key's value.
 
-The map's other calls:
+These are proved about the map's other calls:
 - `to_map` and `get` give their combination's values.
 - `allowed` holds just where all the map's rules are met.
 - `keys` lists just the keys that are present somewhere, and `open_options` just the options that haven't been chosen. `forced_on` and `forced_off` list just the open options that every combination sets that way. None of them lists anything twice.
@@ -209,7 +177,7 @@ The map's other calls:
 - A call is refused just when the table of errors says. So two rules never share a name, and a free name is never refused as taken.
 - An error names what's at fault: an option, the new rule's name, the first rule that's broken, or rules that leave no combination and have none to spare. A refused edit or rule changes nothing.
 
-Conditions, with any number of options:
+These are proved about conditions, with any number of options:
 - The ways to build one mean what the table says, and conditions are `==` just when they mean the same.
 - `holds` answers truly for any list of names. `options` lists just those that make a difference, each once and in order of name.
 - A condition holds exactly where at least one of its `terms` is met.
@@ -220,14 +188,14 @@ No key or condition stores the same branch twice. Every call in the tables ends,
 The laws are in proved.stet, and the rest are claims on the functions. They speak of the plain trees in tree.stet, which the code that shares branches is proved to agree with. A map's proofs are checked for Text keys and Int values, and for the other types that the demo and the scripts give each call.
 
 ## What's only tested
-- That `terms` has nothing to spare: no term, and no option in a term, could be left out.
-- That a lookup's terms have nothing to spare in the allowed combinations, which single option wins a tie, and that equal maps with rules give equal answers.
-- That after a replacement with no condition, a lookup's conditions are worded as they were, for a key that didn't have both values. Which allowed combinations they pick out is proved.
-- That a printed formula is just those terms, and so names no needless option, and where it puts its parentheses, quotes and `and`s.
-- That `open_options`, `forced_on` and `forced_off` keep the order in which the options were declared, that `:forbidden` keeps the order of the rules, and the wording of errors.
-- That twenty single-option inserts and removals make at most 231 branches, and that they, and conditions on how many options are on, are cheap in any order.
-- That a key lets go of every value that it has lost, and how many old branches it holds back. That it never lets go of one that it still has is proved.
-- Which conflict a refusal names when there are several, and how much memory it takes.
-- That a call only copies the values that it's given or returns.
+- `terms` has nothing to spare: no term, and no option in a term, could be left out.
+- A lookup's terms have nothing to spare in the allowed combinations, a tie between single options is broken as [Rules](#rules) says, and equal maps with rules give equal answers.
+- After a replacement with no condition, a lookup's conditions are worded as they were, for a key that didn't have both values. Which allowed combinations they pick out is proved.
+- A printed formula is just the condition's terms, and so names no needless option. Where it puts its parentheses, quotes and `and`s is only tested too.
+- `open_options`, `forced_on` and `forced_off` keep the order in which the options were declared, and `:forbidden` keeps the order of the rules.
+- How errors are worded, which option or conflict a refusal names when there are several, and how much memory a refusal takes are only tested.
+- Twenty single-option inserts and removals make at most 231 branches. They are cheap in any order, and so are conditions on how many options are on.
+- A key lets go of every value that it has lost, and holds back few old branches. That it never lets go of a value that it still has is proved.
+- A call only copies the values that it's given or returns.
 
-The tests compare the package with a plain model that replays the edits, rules and choices in every combination of four options, and try terms and printing on generated conditions over twenty. test/full_size.stet runs a large catalog and the longest formula with twenty options, and one condition with a thousand. test/paint_colours.stet holds six catalogs to 3 seconds and 200 MB each. test/rules_at_size.stet holds catalogs with rules, and a replacement in 2,000 keys, to 10 seconds and 200 MB each, and checks answers over eight options against every set of them. test/old_values.stet holds keys that once had large values to 100 MB, and test/refusals.stet holds refusals to twice the memory of adding their rules.
+The tests compare the package with a plain model that replays the edits, rules and choices in every combination of four options, and try terms and printing on generated conditions over twenty. The scripts in test/ run large catalogs with twenty options, most of them under limits on time and memory, and check answers over eight options against every set of them. `stet prove` checks the proofs, and `stet test --scripts` runs the tests and the scripts.
