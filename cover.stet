@@ -70,17 +70,19 @@ fn cover(edit logic: Logic, needed: Piece, room: Piece, edit trail: Trail) -> Pi
   covered_off = cover(edit logic, only_off, room_off, edit trail)
   if trail.lists_terms { _ = trail.path.off.pop() }
 
+  var made = logic.branch(option, covered_off, covered_on)
+
+  // What's left, if anything, is covered by terms that don't name the option.
   rest_on = logic.unless(needed_on, covered_on)
   rest_off = logic.unless(needed_off, covered_off)
   rest = logic.or(rest_on, rest_off)
+  if logic.top(rest) is not :leaf(false) {
+    room_both = logic.and(room_on, room_off)
+    proof fewer_options_without(option, needed, room, rest, room_both)
+    covered_both = cover(edit logic, rest, room_both, edit trail)
+    made = logic.or(made, covered_both)
+  }
 
-  // Often nothing is left, and then it needs no room.
-  room_both = if logic.top(rest) is :leaf(false) { rest } else { logic.and(room_on, room_off) }
-  proof fewer_options_without(option, needed, room, rest, room_both)
-  covered_both = cover(edit logic, rest, room_both, edit trail)
-
-  covered_one = logic.branch(option, covered_off, covered_on)
-  made = logic.or(covered_one, covered_both)
   prove implies(needed, made) and implies(made, room) and made.keeps_to(needed, room)
   if not trail.lists_terms {
     answer = Answer { needed: proof_only(needed), room: proof_only(room), made }

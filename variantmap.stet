@@ -275,7 +275,8 @@ pub fn VariantMap.to_map(self, on: [Text] = []) -> Map<K, V> fails OptionError {
     every key: K { result.get(key) == @at(key, @combination(on)) }
   }
 
-  @entries.to_map(@checked_settings(on))
+  chosen = @checked_settings(on)
+  @entries.to_map(chosen)
 }
 
 // Returns the key's value when the listed options are on, and all other open ones are off.
@@ -284,11 +285,13 @@ pub fn VariantMap.get(self, key: K, on: [Text] = []) -> V? fails OptionError {
   claim if fails error { @is_fault_of_combination(error, on) }
   claim if succeeds { result == @at(key, @combination(on)) }
 
-  @entries.get(key, @checked_settings(on))
+  chosen = @checked_settings(on)
+  @entries.get(key, chosen)
 }
 
-// Returns the map's choices with these options on too, if that's an allowed combination.
-fn VariantMap.checked_settings(self, on: [Text]) -> Map<Text, Bool> fails OptionError {
+// Returns the map's choices with these options on too, if that's an allowed combination. It's
+// inline because `to_map` takes 8% more instructions otherwise.
+inline fn VariantMap.checked_settings(self, on: [Text]) -> Map<Text, Bool> fails OptionError {
   chosen = @options.choose(on, []).chosen
   @rules.check(chosen)
   chosen
