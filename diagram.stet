@@ -82,6 +82,7 @@ pub fn Diagram.options(self) -> Set<Text> {
   proof mentions_its_forks(self)
   var options = Set<Text>()
   for id, node in @nodes.list {
+    // The set has only options that the tree tests, and has those of every fork so far.
     invariant every option in options { @tree().mentions(option) }
     invariant every done in @nodes.list[..id] {
       if done is :fork(fork) { options.has(fork.option.value) }

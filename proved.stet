@@ -141,6 +141,8 @@ pub proof fn named_options_make_a_difference(map: Parts, key: Text, value: Int?,
   if map.lookup(key) returns answer and answer.get(value) is some(when) and when.mentions(option) {
     c = turning_point(when.tree(), option)
     prove when.at(c.with_entry(option, true)) != when.at(c.with_entry(option, false))
+
+    // The condition says where the key has this value, so the value changes there too.
     prove map.at(key, c.with_entry(option, true)) != map.at(key, c.with_entry(option, false))
   }
 }

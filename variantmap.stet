@@ -7,12 +7,12 @@ pub module
 part meaning, proofs/variantmap
 
 import ./condition
-import ./diagram { Diagram, equal_when_trees_are }
+import ./diagram { equal_when_trees_are }
 import ./entries { Entries, thawed }
 import ./lemmas { difference, is_canonical }
 import ./options { Options }
 import ./rules { Rule, Rules, is_conflict, is_taken }
-import ./tree { Combination, Tree }
+import ./tree { Combination }
 
 pub type Condition = condition.Condition
 pub type Term = condition.Term
